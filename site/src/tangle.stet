@@ -3,7 +3,7 @@
 import ./fraction { Fraction, Move, is_written }
 
 // The ropes are only so long, and a drawing with more crossings than this couldn't be followed.
-pub const most_crossings = 40
+pub const most_crossings = 30
 
 pub type Line = red | jade
 
@@ -92,32 +92,27 @@ pub fn Tangle.allows(self, move: Move) -> Bool {
 
 // In a twist, the two carts on the right change places, and the lower one goes over the upper. In a
 // rotation, every cart goes on to the next corner clockwise.
-pub fn Tangle.after(self, move: Move) -> Tangle {
+pub fn Tangle.make(edit self, move: Move) {
   require @allows(move)
-  claim result.fraction == @fraction.after(move)
-  claim if move == :rotate { result.crossings == @crossings }
-  claim if move == :twist {
-    result.crossings
-      == @crossings + [Crossing { over: @corners.bottom_right, under: @corners.top_right }]
-  }
+  claim @fraction == (old @fraction).after(move)
+  claim if move == :rotate { @crossings == old @crossings }
+  claim if move == :twist { @crossings == old @crossings + [old @next_crossing()] }
 
   Corners { top_left, top_right, bottom_right, bottom_left } = @corners
-  fraction = @fraction.after(move)
-  match move {
-    :twist => Tangle {
-      fraction,
-      corners: Corners { ..@corners, top_right: bottom_right, bottom_right: top_right },
-      crossings: @crossings + [Crossing { over: bottom_right, under: top_right }],
-    }
-    :rotate => Tangle {
-      fraction,
-      corners: Corners {
-        top_left: bottom_left,
-        top_right: top_left,
-        bottom_right: top_right,
-        bottom_left: bottom_right,
-      },
-      crossings: @crossings,
+  if move == :twist { @crossings.push(@next_crossing()) }
+  @fraction = @fraction.after(move)
+  @corners = match move {
+    :twist => Corners { top_left, top_right: bottom_right, bottom_right: top_right, bottom_left }
+    :rotate => Corners {
+      top_left: bottom_left,
+      top_right: top_left,
+      bottom_right: top_right,
+      bottom_left: bottom_right,
     }
   }
+}
+
+// The crossing that a twist would make now.
+pub fn Tangle.next_crossing(self) -> Crossing {
+  Crossing { over: @corners.bottom_right, under: @corners.top_right }
 }

@@ -1,6 +1,6 @@
 fn made_by(moves: [Move]) -> Tangle {
   var tangle = Tangle()
-  for move in moves { tangle = tangle.after(move) }
+  for move in moves { tangle.make(move) }
 
   tangle
 }
@@ -26,7 +26,7 @@ test "lines can be free with crossings, and not free without any" {
 }
 
 test "ropes that have run out can still be rotated" {
-  expect made_by(List.filled(39, Move.twist)).allows(:twist)
-  full = made_by(List.filled(40, Move.twist))
+  expect made_by(List.filled(29, Move.twist)).allows(:twist)
+  full = made_by(List.filled(30, Move.twist))
   expect not full.allows(:twist) and full.allows(:rotate)
 }
