@@ -1,0 +1,84 @@
+// Each move as a short film, whose frames show the ropes from before the move until they're at
+// rest.
+import math { pi }
+import ./fraction { Move }
+import ./layout { Layout, corner_angle }
+import ./point { Point }
+import ./settle { Errand, settle }
+import ./tangle { Crossing, Tangle }
+
+const rotating_frames = 36
+const approaching_frames = 18
+const settling_frames = 24
+
+// Two carts pass each other once they're this angle from the middle of the right side.
+const passing_angle = 0.03
+
+// `layout` has to be how `tangle` lies. The last frame is then how it lies after the move.
+pub fn film_of(move: Move, tangle: Tangle, layout: Layout) -> List<Layout> {
+  match move {
+    :rotate =>
+      List.filled_by(rotating_frames + 1, i => rotating(layout, F64(i) / F64(rotating_frames)))
+    :twist => twisting(layout, tangle.next_crossing(), tangle.crossings.size)
+  }
+}
+
+// The carts lead, and the middle of the tangle follows a moment later.
+fn rotating(layout: Layout, progress: F64) -> Layout {
+  layout.turned(radius => {
+    lag = 0.2 * max(1.0 - radius, 0.0)
+    eased((progress - lag) / 0.8) * pi / 2.0
+  })
+}
+
+fn eased(progress: F64) -> F64 { (1.0 - (progress.clamp(0.0, 1.0) * pi).cos()) / 2.0 }
+
+fn twisting(start: Layout, crossing: Crossing, number: Int) -> List<Layout> {
+  var frames: List<Layout> = [start]
+  for i in 1..=approaching_frames {
+    share = (F64(i) / F64(approaching_frames) * pi / 2.0).cos()
+    add_frame(edit frames, errands(crossing, max(corner_angle * share, passing_angle)))
+  }
+
+  arrive(edit frames, errands(crossing, passing_angle))
+  frames[frames.size - 1].cross(crossing, number)
+  for i in 1..=approaching_frames {
+    share = (F64(i) / F64(approaching_frames) * pi / 2.0).sin()
+    add_frame(edit frames, errands(crossing, -corner_angle * share))
+  }
+
+  arrive(edit frames, errands(crossing, -corner_angle))
+  for _ in 0..settling_frames { add_frame(edit frames, []) }
+
+  frames
+}
+
+// The cart that goes over is sent to this angle, and the other one to its mirror image.
+fn errands(crossing: Crossing, angle: F64) -> List<Errand> {
+  [
+    Errand { cart: crossing.over, goal: Point.at_angle(angle) },
+    Errand { cart: crossing.under, goal: Point.at_angle(-angle) },
+  ]
+}
+
+// A cart can fall behind while rope gets out of its way, so this waits for it.
+fn arrive(edit frames: List<Layout>, errands: [Errand]) {
+  for _ in 0..200 {
+    if have_arrived(frames[frames.size - 1], errands) { return }
+    add_frame(edit frames, errands)
+  }
+
+  panic("a cart is stuck")
+}
+
+// The rope has to be inside the carts' circle too, so that they're free to pass each other.
+fn have_arrived(layout: Layout, errands: [Errand]) -> Bool {
+  errands.all(errand => layout.place_of(errand.cart).distance_to(errand.goal) < 0.001)
+    and layout.ropes.all(rope => rope[1..rope.size - 1].all(bead => bead.at.length() < 0.99))
+}
+
+fn add_frame(edit frames: List<Layout>, errands: [Errand]) {
+  var layout = copy frames[frames.size - 1]
+  settle(edit layout, errands)
+  frames.push(layout)
+}
