@@ -1,0 +1,159 @@
+// Reads a tangle from its painted paths, as someone would who had only the picture to go by. It
+// shares no code with the page but Point.
+import ./point { Point }
+
+// A path of one rope, which is 0 or 1.
+pub data Painted { rope: Int, path: Text }
+
+// The fraction is top/bottom, give or take a common factor.
+pub data Reading { crossings: Int, top: F64, bottom: F64 }
+
+pub fn Reading.has_fraction(self, top: Int, bottom: Int) -> Bool {
+  (@top * F64(bottom) - @bottom * F64(top)).abs() < 1e-7 * (@top.abs() + @bottom.abs())
+}
+
+// A straight piece of rope. One with a higher `order` was painted later, and so is on top.
+data Piece { from: Point, to: Point, order: Int }
+
+// A place along the ropes, as a piece's index plus how far along that piece it is.
+data Meeting { over: F64, under: F64 }
+
+pub fn read_picture(paths: [Painted]) -> Reading {
+  first = pieces_of(0, paths)
+  pieces = first + pieces_of(1, paths)
+  meetings = meetings_of(pieces)
+
+  // The ropes are cut wherever they go under, and the parts are numbered in order.
+  cuts = (meetings.map(meeting => meeting.under) + [F64(first.size) - 1e-9]).sorted_by(cut => cut)
+  ends: List<(Point, Int)> = [
+    (pieces[0].from, 0),
+    (pieces[first.size - 1].to, part_at(F64(first.size) - 1e-6, cuts)),
+    (pieces[first.size].from, part_at(F64(first.size), cuts)),
+    (pieces[pieces.size - 1].to, cuts.size),
+  ]
+
+  (top_left, top_right, bottom_right) =
+    (corner(ends, -1.0, -1.0), corner(ends, 1.0, -1.0), corner(ends, 1.0, 1.0))
+
+  // At each crossing, the part on top has the mean of the colors of the two parts below. Two more
+  // equations fix the colors, in a way that no fraction can contradict.
+  size = cuts.size + 1
+  var rows = meetings.map(meeting => {
+    under = part_at(meeting.under, cuts)
+    equation(size, [(part_at(meeting.over, cuts), 2.0), (under, -1.0), (under + 1, -1.0)], 0.0)
+  })
+
+  rows.push(equation(size, [(top_left, 1.0)], 0.0))
+  rows.push(equation(size, [(top_right, 1.0), (bottom_right, 2.0.sqrt())], 1.0))
+  colors = solved(rows)
+  Reading {
+    crossings: meetings.size,
+    top: colors[top_right] - colors[top_left],
+    bottom: colors[bottom_right] - colors[top_right],
+  }
+}
+
+fn part_at(place: F64, cuts: [F64]) -> Int { cuts.count(cut => cut < place) }
+
+fn corner(ends: [(Point, Int)], x: F64, y: F64) -> Int {
+  (_, part) = ends.first_where(((at, _)) => at.x * x > 0.0 and at.y * y > 0.0)
+    else panic("no rope ends in a corner")
+  part
+}
+
+// Joins a rope's pieces end to end.
+fn pieces_of(rope: Int, paths: [Painted]) -> List<Piece> {
+  var runs = List<List<Piece>>()
+  for order, painted in paths {
+    if painted.rope != rope { continue }
+    for run in painted.path.split('M') {
+      points = run.words().list().map(point_from)
+      if points.is_empty() { continue }
+      runs.push(List.filled_by(points.size - 1, i => Piece {
+        from: points[i],
+        to: points[i + 1],
+        order,
+      }))
+    }
+  }
+
+  var joined = runs.pop() else panic("a rope isn't painted")
+  while not runs.is_empty() {
+    if runs.find_where(run => run[0].from == joined[joined.size - 1].to) is some(next) {
+      joined.append(runs.remove(next))
+    } else {
+      before = runs.find_where(run => run[run.size - 1].to == joined[0].from)
+        else panic("a rope is broken")
+      joined = runs.remove(before) + joined
+    }
+  }
+
+  joined
+}
+
+pub fn point_from(text: Str) -> Point {
+  (x, y) = text.cut(',')
+  Point { x: x.to_float() else panic("no x"), y: (y else "").to_float() else panic("no y") }
+}
+
+fn meetings_of(pieces: [Piece]) -> List<Meeting> {
+  var meetings = List<Meeting>()
+  for i, a in pieces {
+    for j, b in pieces[..max(i - 1, 0)] {
+      if (a.from.x - b.from.x).abs() > 40.0 { continue }
+      along_a = share_where_cut(a, b) else continue
+      along_b = share_where_cut(b, a) else continue
+      if a.order == b.order { panic("neither rope is on top") }
+      (on_a, on_b) = (F64(i) + along_a, F64(j) + along_b)
+      meetings.push(
+        if a.order > b.order {
+          Meeting { over: on_a, under: on_b }
+        } else {
+          Meeting { over: on_b, under: on_a }
+        }
+      )
+    }
+  }
+
+  meetings
+}
+
+// How far along `piece` the line through `knife` cuts it. The piece that was painted later is
+// nudged, so that a corner of one never lies exactly on the other.
+fn share_where_cut(piece: Piece, knife: Piece) -> F64? {
+  nudge = Point { x: 0.000314, y: 0.000271 } * (if piece.order > knife.order { 1.0 } else { -1.0 })
+  normal = Point { x: knife.from.y - knife.to.y, y: knife.to.x - knife.from.x }
+  (start, end) =
+    (normal.dot(piece.from + nudge - knife.from), normal.dot(piece.to + nudge - knife.from))
+  if start * end < 0.0 { start / (start - end) } else { none }
+}
+
+fn equation(size: Int, terms: [(Int, F64)], total: F64) -> List<F64> {
+  var row = List.filled(size, 0.0) + [total]
+  for (part, factor) in terms { row[part] += factor }
+
+  row
+}
+
+// Gaussian elimination.
+fn solved(take rows: List<List<F64>>) -> List<F64> {
+  for i in 0..rows.size {
+    rows[i..].sort_by(row => -row[i].abs())
+    pivot = rows[i].map(x => x / rows[i][i])
+    for edit row in rows {
+      row = List.filled_by(row.size, j => row[j] - row[i] * pivot[j])
+    }
+
+    rows[i] = pivot
+  }
+
+  rows.map(row => row[row.size - 1])
+}
+
+test "the reader tells a twist from its mirror image" {
+  rising = Painted { rope: 0, path: "M-9,9 -5,5 5,-5 9,-9" }
+  falling = Painted { rope: 1, path: "M-9,-9 -5,-5 5,5 9,9" }
+  expect read_picture([falling, rising]).has_fraction(1, 1)
+  expect read_picture([rising, falling]).has_fraction(-1, 1)
+  expect not read_picture([rising, falling]).has_fraction(1, 1)
+}
