@@ -36,7 +36,9 @@ fn lifted(rope: [Bead], rise: F64) -> List<Spot> {
 
     if previous is some(start) {
       climb = (spots[i].height - spots[start].height) / F64(i - start)
-      for j in start + 1..i { spots[j].height = spots[start].height + climb * F64(j - start) }
+      for j in start + 1..i {
+        spots[j].height = spots[start].height + climb * F64(j - start)
+      }
     }
 
     previous = i

@@ -1,0 +1,27 @@
+import test_tabs { BrowserTab, css, wait }
+import ./reader { Painted, Reading, read_picture }
+
+// Presses Twist for each T and Rotate for each R, and waits for the ropes to come to rest.
+pub fn play(tab: BrowserTab, moves: Str) {
+  for letter in moves.bytes {
+    tab.click(if letter == 'T' { "Twist" } else { "Rotate" })
+  }
+
+  wait(1.5s)
+}
+
+// Works out the tangle from nothing but the paths on the page, in the order that they're painted.
+pub fn drawing(tab: BrowserTab) -> Reading {
+  read_picture(List.filled_by(tab.count(css(".ropes > g")), i => {
+    coat = ".ropes > g:nth-child({i + 1})"
+    Painted {
+      rope: tab.count(css("{coat}.jade")),
+      path: tab.attribute(css("{coat} > .edge"), "d") else panic("a rope has no path"),
+    }
+  }))
+}
+
+pub fn shows(tab: BrowserTab, crossings: Int, top: Int, bottom: Int) -> Bool {
+  reading = drawing(tab)
+  reading.crossings == crossings and reading.has_fraction(top, bottom)
+}
