@@ -1,6 +1,10 @@
+import site
 import ./curve { Curves }
 import ./game
 import ./ropes { Ropes }
+
+// Filming a twist takes a few hundred steps of physics, which Wasm does several times faster.
+const config = site.Config { wasm: ["site/src/film"] }
 
 view Page() {
   <main>

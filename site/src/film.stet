@@ -33,7 +33,7 @@ fn rotating(layout: Layout, progress: F64) -> Layout {
 
 fn eased(progress: F64) -> F64 { (1.0 - (progress.clamp(0.0, 1.0) * pi).cos()) / 2.0 }
 
-fn twisting(start: Layout, crossing: Crossing, number: Int) -> List<Layout> {
+export fn twisting(start: Layout, crossing: Crossing, number: Int) -> List<Layout> {
   var frames: List<Layout> = [start]
   for i in 1..=approaching_frames {
     share = (F64(i) / F64(approaching_frames) * pi / 2.0).cos()
