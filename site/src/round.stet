@@ -1,0 +1,36 @@
+// The moves that a player has made so far, and where they've led.
+import ./fraction { Move }
+import ./tangle { Tangle }
+
+pub data Step { before: Tangle, move: Move }
+
+pub type Round { pub readonly tangle: Tangle, pub readonly steps: List<Step> }
+  // Each step leads to the next, and the last one leads to the tangle as it is now.
+  claim every i, step in @steps {
+    step.before.fraction.after(step.move)
+      == (if i + 1 < @steps.size { @steps[i + 1].before } else { @tangle }).fraction
+  }
+
+pub fn Round.new(start: Tangle) -> Round { Round { tangle: start, steps: [] } }
+
+pub fn Round.make(edit self, move: Move) {
+  require @tangle.allows(move)
+  claim @steps == old @steps + [Step { before: old @tangle, move }]
+
+  @steps.push(Step { before: @tangle, move })
+  @tangle.make(move)
+}
+
+// Takes back the last step, and returns it.
+pub fn Round.undo(edit self) -> Step? {
+  claim result == (old @steps).last()
+  claim if result is some(step) {
+    @tangle == step.before and @steps + [step] == old @steps
+  } else {
+    self == old self
+  }
+
+  step = try @steps.pop()
+  @tangle = step.before
+  step
+}
