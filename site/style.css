@@ -1,7 +1,50 @@
 @import "stet/look";
 
-/* The build works out the page's colors from this one. `stet doc PAGE-PARTS.look` has the other settings, and the classes. */
-@palette { color: #2a5bd7 }
+@palette { color: #8f76e0 }
 
+:root {
+  color-scheme: dark;
+  --radius: 14px;
+  --font-heading: "Iowan Old Style", "Palatino Linotype", Palatino, Georgia, "Liberation Serif", serif;
+  --night: #140f28;
+  --panel: #211a3d;
+  --panel-edge: #3d3163;
+  --cream: #fff3dc;
+  --dim: #bdb2d9;
+  --gold: #f7b548;
+  --lanterns-height: 72px;
+}
+
+html, body, main { background: var(--night); color: var(--cream) }
+
+/* Everything that belongs to a line takes its colors from these. */
 .red { --line: #ff7059; --line-shade: #b5332b }
 .jade { --line: #74e6c0; --line-shade: #218a72 }
+
+main {
+  display: grid;
+  grid-template: "square title" auto "square side" 1fr / minmax(0, calc(100dvh - 92px)) 25rem;
+  gap: 0.75rem 2.25rem;
+  justify-content: center;
+  max-width: none;
+  padding: var(--lanterns-height) 1.5rem 20px;
+}
+
+main > header { grid-area: title }
+main > .stage { grid-area: square }
+main > .side { grid-area: side; display: flex; flex-direction: column; gap: 0.9rem; min-width: 0 }
+
+h1 { margin: 0; font: 700 1.7rem/1.15 var(--font-heading) }
+h1 em { color: var(--gold) }
+
+@media (width < 860px) {
+  :root { --lanterns-height: 48px }
+
+  main {
+    grid-template: "title" "square" "side" / minmax(0, 38rem);
+    gap: 0.6rem;
+    padding-inline: 0.6rem;
+  }
+
+  h1 { font-size: 1.35rem; text-align: center }
+}

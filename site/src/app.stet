@@ -1,17 +1,19 @@
 import site
-import ./curve { Curves }
 import ./game
-import ./ropes { Ropes }
+import ./market { Lanterns }
+import ./square { Square }
 
 // Filming a twist takes a few hundred steps of physics, which Wasm does several times faster.
 const config = site.Config { wasm: ["site/src/film"] }
 
 view Page() {
-  <main>
-    <svg viewBox="-500 -500 1000 1000" width="600" role="img" aria-label="The square">
-      <Ropes curves={Curves.of(game.frame)}/>
-    </svg>
-    <button on.click={game.make(:twist)}>"Twist"</button>
-    <button on.click={game.make(:rotate)}>"Rotate"</button>
+  <main class="dark">
+    <Lanterns/>
+    <header><h1>"Untangle the " <em>"Dumpling Lines"</em></h1></header>
+    <div class="stage"><Square/></div>
+    <div class="side">
+      <button on.click={game.make(:twist)}>"Twist"</button>
+      <button on.click={game.make(:rotate)}>"Rotate"</button>
+    </div>
   </main>
 }

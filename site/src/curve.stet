@@ -1,6 +1,7 @@
 // Ropes as curves in the air above the square, measured in the picture's own units.
 import ./layout { Bead, Layout }
 import ./point { Point }
+import ./tangle { Cart }
 
 // A place on a rope. Where two ropes cross, the higher one is seen.
 pub data Spot { at: Point, height: F64 }
@@ -22,6 +23,11 @@ pub fn in_picture(point: Point) -> Point {
 pub fn Curves.of(layout: Layout) -> Curves {
   thickness = 2.5 + layout.gap * scale / 8.0
   Curves { ropes: layout.ropes.map(rope => lifted(rope, 0.45 * thickness)), thickness }
+}
+
+pub fn Curves.end_at(self, cart: Cart) -> Point {
+  rope = @ropes[Int(cart.line)]
+  rope[if cart.is_at_head { 0 } else { rope.size - 1 }].at
 }
 
 // A rope is raised where it passes over and lowered where it passes under, and slopes in between.

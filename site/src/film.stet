@@ -34,7 +34,7 @@ fn rotating(layout: Layout, progress: F64) -> Layout {
 fn eased(progress: F64) -> F64 { (1.0 - (progress.clamp(0.0, 1.0) * pi).cos()) / 2.0 }
 
 export fn twisting(start: Layout, crossing: Crossing, number: Int) -> List<Layout> {
-  var frames: List<Layout> = [start]
+  var frames: List<Layout> = [Layout { ..start, vaulting: crossing.over }]
   for i in 1..=approaching_frames {
     share = (F64(i) / F64(approaching_frames) * pi / 2.0).cos()
     add_frame(edit frames, errands(crossing, max(corner_angle * share, passing_angle)))

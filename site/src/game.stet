@@ -1,4 +1,5 @@
 // The game that's being played, and the things that a player can do to it.
+import ./curve { Curves }
 import ./fraction { Move }
 import ./reel { Reel }
 import ./tangle { Tangle }
@@ -7,6 +8,7 @@ pub var tangle = Tangle()
 var reel = Reel([])
 
 pub live frame = @reel.frame()
+pub live curves = Curves.of(@frame)
 pub live is_moving = @reel.is_playing()
 
 pub fn make(move: Move) {

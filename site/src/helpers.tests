@@ -1,5 +1,5 @@
 import test_tabs { BrowserTab, css, wait }
-import ./reader { Painted, Reading, read_picture }
+import ./reader { Painted, Reading, point_from, read_picture }
 
 // Presses Twist for each T and Rotate for each R, and waits for the ropes to come to rest.
 pub fn play(tab: BrowserTab, moves: Str) {
@@ -24,4 +24,14 @@ pub fn drawing(tab: BrowserTab) -> Reading {
 pub fn shows(tab: BrowserTab, crossings: Int, top: Int, bottom: Int) -> Bool {
   reading = drawing(tab)
   reading.crossings == crossings and reading.has_fraction(top, bottom)
+}
+
+// The carts' names, clockwise from the top left corner.
+pub fn corners(tab: BrowserTab) -> List<Str> {
+  names = ["jiaozi", "bao", "wonton", "tea"]
+  names.sorted_by(name => {
+    transform = tab.attribute(css(".cart.{name}"), "transform") else panic("a cart has no place")
+    place = point_from((transform.strip_prefix("translate(") else "").cut(')').0)
+    place.y.atan2(place.x)
+  })
 }

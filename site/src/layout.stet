@@ -11,7 +11,8 @@ pub data Pass { crossing: Int, is_over: Bool }
 pub data Bead { at: Point, pass: Pass? = none, velocity: Point = Point {} }
 
 // There's one rope for each Line, in order. `gap` is the room that ropes try to leave between them.
-pub data Layout { ropes: List<List<Bead>>, gap: F64 }
+// `vaulting` is the cart that went over in the latest twist, or is about to.
+pub data Layout { ropes: List<List<Bead>>, gap: F64, vaulting: Cart? = none }
 
 // This is the angle from the right of the square to its bottom right corner.
 pub const corner_angle = pi / 4.0

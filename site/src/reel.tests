@@ -1,7 +1,7 @@
 test "a film starts from the picture as it was, and ends at rest" {
   var reel = Reel([])
   reel.play(:twist, Tangle())
-  expect reel.is_playing() and reel.frame() == Layout()
+  expect reel.is_playing() and reel.frame().ropes == Layout().ropes
   reel.advance(0.5)
   expect reel.is_playing() and reel.frame().crossing_count() == 1
   reel.advance(0.6)

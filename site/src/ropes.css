@@ -1,4 +1,5 @@
 path { fill: none; stroke-linejoin: round }
-.edge { stroke: #17122b }
+.edge, .outline { stroke: #17122b }
+.outline { stroke-linecap: round }
 .rope { stroke: var(--line) }
 .twine { stroke: var(--line-shade); stroke-linecap: round }
