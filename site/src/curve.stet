@@ -21,7 +21,7 @@ pub fn in_picture(point: Point) -> Point {
 }
 
 pub fn Curves.of(layout: Layout) -> Curves {
-  thickness = 2.5 + layout.gap * scale / 8.0
+  thickness = 3.0 + layout.gap * scale / 9.5
   Curves { ropes: layout.ropes.map(rope => lifted(rope, 0.45 * thickness)), thickness }
 }
 

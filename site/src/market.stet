@@ -22,7 +22,12 @@ pub view Ground() {
 
 // Lanterns hang in swags of three across the top of the page.
 pub view Lanterns() {
-  <svg class="lanterns" viewBox="0 0 2520 80" preserveAspectRatio="xMidYMin slice" aria-hidden="true">
+  <svg
+    class="lanterns"
+    viewBox="0 0 2520 80"
+    preserveAspectRatio="xMidYMin slice"
+    aria-hidden="true"
+  >
     <path class="cord" d="M0 0{"q180 52 360 0".repeat(lantern_count / 3)}"/>
     for i in 0..lantern_count {
       <g transform="translate({60 + 120 * i} {if i % 3 == 1 { 26 } else { 14 }})">

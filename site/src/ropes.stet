@@ -5,7 +5,11 @@ pub view Ropes(curves: Curves) {
   live coats = coats_of(curves)
 
   // This fills the notches that are left where two layers' edges meet on a bend.
-  <path class="outline" d={@coats.map(coat => coat.edge).join("")} stroke-width={1.7 * curves.thickness}/>
+  <path
+    class="outline"
+    d={@coats.map(coat => coat.edge).join("")}
+    stroke-width={1.7 * curves.thickness}
+  />
   <g class="ropes">
     for i, coat in @coats key i {
       <g class={coat.line.name}>

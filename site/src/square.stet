@@ -1,13 +1,20 @@
 // The picture of the square.
 import ./carts { Carts }
+import ./crowd { crowd_along, customer_radius }
+import ./customers { Bodies, Hands }
 import ./game
 import ./market { Ground }
 import ./ropes { Ropes }
 
 pub view Square() {
+  live crowd = crowd_along(game.curves)
+  live radius = customer_radius(game.curves)
+
   <svg class="square" viewBox="-500 -500 1000 1000" role="img" aria-label="The square">
     <Ground/>
+    <Bodies crowd={@crowd} radius={@radius} are_happy={game.tangle.is_free()}/>
     <Ropes curves={game.curves}/>
+    <Hands crowd={@crowd} radius={@radius}/>
     <Carts curves={game.curves} vaulting={game.frame.vaulting}/>
   </svg>
 }
