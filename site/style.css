@@ -10,6 +10,7 @@
   --panel: #211a3d;
   --panel-edge: #3d3163;
   --cream: #fff3dc;
+  --ink: #35200f;
   --dim: #bdb2d9;
   --gold: #f7b548;
   --lanterns-height: 72px;
@@ -27,6 +28,7 @@ main {
   gap: 0.75rem 2.25rem;
   justify-content: center;
   max-width: none;
+  overflow-x: clip;
   padding: var(--lanterns-height) 1.5rem 20px;
 }
 
@@ -36,6 +38,16 @@ main > .side { grid-area: side; display: flex; flex-direction: column; gap: 0.9r
 
 h1 { margin: 0; font: 700 1.7rem/1.15 var(--font-heading) }
 h1 em { color: var(--gold) }
+
+/* A cart leans out of the square as it goes over another. */
+.square { display: block; width: 100%; overflow: visible }
+
+.tools { display: flex; flex-wrap: wrap; gap: 0.5rem }
+.tools button { flex: 1; min-height: 2.6rem; border: 1px solid var(--panel-edge); background: var(--panel); color: var(--cream) }
+.tools button:hover:enabled, .tools button[aria-pressed="true"] { border-color: var(--gold); background: #33285a }
+.tools button.primary, .tools button.primary:hover:enabled { border-color: var(--gold); background: var(--gold); color: var(--ink) }
+
+.notice { margin: 0; padding: 0.5rem 0.8rem; border-radius: 8px; background: #5a2230; line-height: 1.35 }
 
 @media (width < 860px) {
   :root { --lanterns-height: 48px }

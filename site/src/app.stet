@@ -1,4 +1,7 @@
 import site
+import ./controls { MoveButtons, Tools }
+import ./ticket { Ticket }
+import ./verdict { Verdict }
 import ./game
 import ./market { Lanterns }
 import ./square { Square }
@@ -12,8 +15,9 @@ view Page() {
     <header><h1>"Untangle the " <em>"Dumpling Lines"</em></h1></header>
     <div class="stage"><Square/></div>
     <div class="side">
-      <button on.click={game.make(:twist)}>"Twist"</button>
-      <button on.click={game.make(:rotate)}>"Rotate"</button>
+      <Ticket/>
+      if game.is_declared_free { <Verdict/> } else { <MoveButtons/> }
+      <Tools/>
     </div>
   </main>
 }

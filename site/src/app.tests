@@ -1,22 +1,96 @@
-import test_tabs { open_tab }
-import ./helpers { corners, play, shows }
+import test_tabs { css, open_tab, role, wait }
+import ./helpers { corners, figures, play, says_free, shows }
 
 with test_tabs
 
 test "the drawing has the crossings that the moves made" {
   tab = open_tab("/")
-  expect shows(tab, 0, 0, 1)
-  play(tab, "TTT")
-  expect shows(tab, 3, 3, 1)
+  expect shows(tab, 4, -1, 1) and figures(tab) == ["0", "1", "4"]
+  play(tab, "RTT")
+  expect shows(tab, 6, 3, 1) and figures(tab) == ["3", "1", "6"]
   play(tab, "RTRT")
-  expect shows(tab, 5, -1, 2)
+  expect shows(tab, 8, -1, 2) and figures(tab) == ["7", "1", "8"]
 }
 
 test "a twist swaps the carts on the right, and a rotation sends them all clockwise" {
   tab = open_tab("/")
-  expect corners(tab) == ["jiaozi", "bao", "tea", "wonton"]
-  play(tab, "T")
-  expect corners(tab) == ["jiaozi", "tea", "bao", "wonton"]
+  expect corners(tab) == ["tea", "bao", "wonton", "jiaozi"]
   play(tab, "R")
-  expect corners(tab) == ["wonton", "jiaozi", "tea", "bao"]
+  expect corners(tab) == ["jiaozi", "tea", "bao", "wonton"]
+  play(tab, "T")
+  expect corners(tab) == ["jiaozi", "bao", "tea", "wonton"]
+}
+
+test "the lines are declared free at zero, with all their crossings still drawn" {
+  tab = open_tab("/")
+  tab.click("Twist")
+  expect not says_free(tab) and tab.is_disabled("Twist") and tab.is_disabled("Rotate")
+  wait(1.5s)
+  expect says_free(tab) and shows(tab, 5, 0, 1)
+  expect tab.is_visible("It took 1 move, and can't be done in fewer.")
+  expect tab.is_visible(role(:img, "3 of 3 dumplings"))
+}
+
+test "a longer way earns fewer dumplings" {
+  tab = open_tab("/")
+  play(tab, "RRT")
+  expect tab.is_visible("It took 3 moves, but can be done in 1.")
+  expect tab.is_visible(role(:img, "2 of 3 dumplings"))
+}
+
+test "lines that run from top to bottom aren't free, even where they don't touch" {
+  tab = open_tab("/")
+  for moves in ["T", "RT"] {
+    play(tab, moves)
+    tab.click("Next order")
+  }
+
+  expect tab.is_visible("Gyoza") and shows(tab, 2, 1, 0) and not says_free(tab)
+  play(tab, "T")
+  expect shows(tab, 3, 1, 0) and not says_free(tab)
+  play(tab, "R")
+  expect says_free(tab)
+}
+
+test "Undo takes back a move, even one that's still being shown or that won" {
+  tab = open_tab("/")
+  expect tab.is_disabled("Undo")
+  tab.click("Twist")
+  wait(300ms)
+  tab.click("Undo")
+  play(tab, "RT")
+  expect shows(tab, 5, 2, 1) and figures(tab) == ["2", "1", "5"] and not says_free(tab)
+  tab.click("Undo")
+  tab.click("Undo")
+  wait(1.5s)
+  expect shows(tab, 4, -1, 1) and tab.is_disabled("Undo")
+}
+
+test "starting over in the middle of a move leaves nothing of it behind" {
+  tab = open_tab("/")
+  play(tab, "R")
+  tab.click("Twist")
+  wait(500ms)
+  tab.click("Start over")
+  expect shows(tab, 4, -1, 1) and figures(tab) == ["0", "1", "4"]
+  play(tab, "T")
+  expect says_free(tab)
+}
+
+test "the ropes run out at 30 crossings" {
+  set_time_limit(120s)
+  tab = open_tab("/")
+  tab.set_reduced_motion(true)
+  play(tab, "R" + "T".repeat(26))
+  expect tab.is_disabled("Twist") and tab.is_enabled("Rotate") and shows(tab, 30, 27, 1)
+  expect tab.has_text(role(:alert), "The ropes have run out at 30 crossings.")
+  tab.click("Undo")
+  expect tab.is_enabled("Twist") and tab.count(role(:alert)) == 0
+}
+
+test "for someone who asks for less motion, a move is shown at once" {
+  tab = open_tab("/")
+  tab.set_reduced_motion(true)
+  tab.click("Twist")
+  expect says_free(tab) and shows(tab, 5, 0, 1)
 }

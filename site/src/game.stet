@@ -1,20 +1,47 @@
 // The game that's being played, and the things that a player can do to it.
 import ./curve { Curves }
 import ./fraction { Move }
+import ./menu { Dish }
 import ./reel { Reel }
-import ./tangle { Tangle }
+import ./round { Round }
 
-pub var tangle = Tangle()
-var reel = Reel([])
+pub var dish = Dish.shumai
+pub live puzzle = @dish.puzzle()
 
+// The reel has a resting place for every move of the setup and the round, so they change together.
+pub var round = Round(@puzzle.start)
+var reel = Reel(@puzzle.setup)
+
+pub live tangle = @round.tangle
 pub live frame = @reel.frame()
 pub live curves = Curves.of(@frame)
 pub live is_moving = @reel.is_playing()
 
+// The news waits until the drawing has caught up with the moves.
+pub live is_declared_free = @tangle.is_free() and not @is_moving
+
+pub fn serve(dish: Dish) {
+  @dish = dish
+  start_over()
+}
+
+pub fn start_over() {
+  @round = Round(@puzzle.start)
+  @reel = Reel(@puzzle.setup)
+}
+
+pub fn can_make(move: Move) -> Bool { not @tangle.is_free() and @tangle.allows(move) }
+
 pub fn make(move: Move) {
-  if not @tangle.allows(move) { return }
+  if not can_make(move) { return }
   @reel.play(move, @tangle)
-  @tangle.make(move)
+  @round.make(move)
+  if wants_stillness() { @reel.skip_to_end() }
+}
+
+pub fn undo() {
+  step = @round.undo() else return
+  @reel.rewind(step.move, step.before)
   if wants_stillness() { @reel.skip_to_end() }
 }
 

@@ -35,3 +35,8 @@ pub fn corners(tab: BrowserTab) -> List<Str> {
     place.y.atan2(place.x)
   })
 }
+
+// The figures on the ticket, in order.
+pub fn figures(tab: BrowserTab) -> List<Text> { tab.texts(css(".ticket dd")) }
+
+pub fn says_free(tab: BrowserTab) -> Bool { tab.is_visible("The lines are free!") }

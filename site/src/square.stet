@@ -12,7 +12,7 @@ pub view Square() {
 
   <svg class="square" viewBox="-500 -500 1000 1000" role="img" aria-label="The square">
     <Ground/>
-    <Bodies crowd={@crowd} radius={@radius} are_happy={game.tangle.is_free()}/>
+    <Bodies crowd={@crowd} radius={@radius} are_happy={game.is_declared_free}/>
     <Ropes curves={game.curves}/>
     <Hands crowd={@crowd} radius={@radius}/>
     <Carts curves={game.curves} vaulting={game.frame.vaulting}/>
