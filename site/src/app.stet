@@ -1,4 +1,5 @@
 import site
+import ./board { Board }
 import ./controls { MoveButtons, Tools }
 import ./ticket { Ticket }
 import ./verdict { Verdict }
@@ -18,6 +19,7 @@ view Page() {
       <Ticket/>
       if game.is_declared_free { <Verdict/> } else { <MoveButtons/> }
       <Tools/>
+      <Board/>
     </div>
   </main>
 }

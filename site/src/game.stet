@@ -1,11 +1,16 @@
 // The game that's being played, and the things that a player can do to it.
+import storage
 import ./curve { Curves }
 import ./fraction { Move }
 import ./menu { Dish }
 import ./reel { Reel }
 import ./round { Round }
+import ./scores { Scores }
 
-pub var dish = Dish.shumai
+live saved = storage.slot("dumpling-lines.scores", Scores {})
+pub live scores = @saved.value
+
+pub var dish = @scores.next_dish()
 pub live puzzle = @dish.puzzle()
 
 // The reel has a resting place for every move of the setup and the round, so they change together.
@@ -36,8 +41,11 @@ pub fn make(move: Move) {
   if not can_make(move) { return }
   @reel.play(move, @tangle)
   @round.make(move)
+  if @tangle.is_free() { save_score(@dish, @round.steps.size) }
   if wants_stillness() { @reel.skip_to_end() }
 }
+
+fn save_score(dish: Dish, moves: Int) { @saved.change(scores => scores.record(dish, moves)) }
 
 pub fn undo() {
   step = @round.undo() else return

@@ -40,3 +40,8 @@ pub fn corners(tab: BrowserTab) -> List<Str> {
 pub fn figures(tab: BrowserTab) -> List<Text> { tab.texts(css(".ticket dd")) }
 
 pub fn says_free(tab: BrowserTab) -> Bool { tab.is_visible("The lines are free!") }
+
+// Dishes are numbered from 1, as they are on the menu.
+pub fn choose(tab: BrowserTab, number: Int) {
+  tab.click(css(".board li:nth-child({number}) button"))
+}

@@ -1,0 +1,27 @@
+// The menu board, from which any order can be chosen.
+import ./dumplings { Dumplings }
+import ./game
+import ./menu { Dish }
+
+pub view Board() {
+  <section class="board" aria-label="Menu">
+    <header>
+      <h2>"Tonight's menu"</h2>
+      <span class="total">"{game.scores.total()} of {3 * Dish.all.size} dumplings"</span>
+    </header>
+    <ol>
+      for dish in Dish.all key dish {
+        <li>
+          <button
+            aria-label="{dish.title}, {game.scores.dumplings(dish)} of 3 dumplings"
+            aria-pressed={dish == game.dish}
+            on.click={game.serve(dish)}
+          >
+            "{Int(dish) + 1}"
+            <Dumplings earned={game.scores.dumplings(dish)}/>
+          </button>
+        </li>
+      }
+    </ol>
+  </section>
+}

@@ -1,0 +1,63 @@
+import test_tabs { css, open_tab, wait }
+import ./helpers { choose, figures, play, says_free, shows }
+
+with test_tabs
+
+test "each order on the menu draws its own tangle" {
+  set_time_limit(120s)
+  tab = open_tab("/")
+
+  // These are the crossings, the fraction and the fewest moves, as worked out by hand.
+  orders = [
+    (4, -1, 1, 1), (1, 1, 1, 2), (2, 1, 0, 1), (3, 1, 2, 3), (2, 2, 1, 5), (4, 2, 3, 6),
+    (6, 2, 5, 7), (3, 3, 1, 8), (7, -3, 7, 9), (6, -4, 7, 11), (8, 13, 8, 13), (9, -11, 19, 15),
+  ]
+  for i, (crossings, top, bottom, par) in orders {
+    choose(tab, i + 1)
+    expect shows(tab, crossings, top, bottom) and figures(tab) == ["0", "{par}", "{crossings}"]
+    expect tab.is_visible("Order {i + 1} of 12")
+  }
+}
+
+test "the best score is kept, and a visit starts at the first order that's left" {
+  tab = open_tab("/")
+  expect tab.texts(css(".total")) == ["0 of 36 dumplings"]
+  play(tab, "RRRRRRT")
+  expect tab.is_visible("Shumai, 1 of 3 dumplings")
+  for moves in ["T", "RRT"] {
+    tab.click("Start over")
+    play(tab, moves)
+  }
+
+  choose(tab, 3)
+  play(tab, "TR")
+  tab.reload()
+  expect tab.is_visible("Shumai, 3 of 3 dumplings") and tab.is_visible("Gyoza, 2 of 3 dumplings")
+  expect tab.texts(css(".total")) == ["5 of 36 dumplings"] and tab.is_visible("Order 2 of 12")
+}
+
+test "a win that's still being shown counts for its own order, and not for the next one chosen" {
+  tab = open_tab("/")
+  tab.click("Twist")
+  choose(tab, 2)
+  wait(2s)
+  expect not says_free(tab) and shows(tab, 1, 1, 1)
+  expect tab.is_visible("Shumai, 3 of 3 dumplings") and tab.is_visible("Jiaozi, 0 of 3 dumplings")
+}
+
+test "two tabs keep each other's scores" {
+  (first, second) = (open_tab("/"), open_tab("/"))
+  choose(second, 3)
+  first.click("Twist")
+  second.click("Rotate")
+  wait(2s)
+  for tab in [first, second] { expect tab.texts(css(".total")) == ["6 of 36 dumplings"] }
+}
+
+test "scores that can't be read don't stop the game" {
+  tab = open_tab("/")
+  tab.store(:local, "dumpling-lines.scores", "soup")
+  tab.reload()
+  play(tab, "T")
+  expect tab.texts(css(".total")) == ["3 of 36 dumplings"]
+}

@@ -1,0 +1,29 @@
+// What's remembered from one visit to the next.
+import json { Json }
+import ./menu { Dish }
+
+// This is the fewest moves that each dish has been freed in, by the dish's name.
+pub data Scores { fewest_moves: Map<Text, Int> = Map() }
+Scores is Json
+
+pub fn Scores.best(self, dish: Dish) -> Int? { @fewest_moves.get(dish.name) }
+
+pub fn Scores.record(edit self, dish: Dish, moves: Int) {
+  claim @best(dish) == min(moves, (old self).best(dish) else moves)
+
+  // No score is ever lost or made worse.
+  claim every name, best in old @fewest_moves { (@fewest_moves.get(name) else best + 1) <= best }
+
+  @fewest_moves[dish.name] = min(moves, @best(dish) else moves)
+}
+
+pub fn Scores.dumplings(self, dish: Dish) -> Int {
+  @best(dish).map(moves => dish.puzzle().dumplings_for(moves)) else 0
+}
+
+pub fn Scores.total(self) -> Int { Dish.all.sum(dish => @dumplings(dish)) }
+
+// A visit starts with the first dish that hasn't been freed yet.
+pub fn Scores.next_dish(self) -> Dish {
+  Dish.all.first_where(dish => @best(dish) is none) else :shumai
+}
