@@ -34,9 +34,10 @@ main {
 
 main > header { grid-area: title }
 main > .stage { grid-area: square }
-main > .side { grid-area: side; display: flex; flex-direction: column; gap: 0.9rem; min-width: 0 }
+main > .side { grid-area: side; display: flex; flex-direction: column; gap: 0.7rem; min-width: 0 }
 
 h1 { margin: 0; font: 700 1.7rem/1.15 var(--font-heading) }
+h1 + p { margin: 0.15rem 0 0; color: var(--dim); font-size: 0.9rem }
 h1 em { color: var(--gold) }
 
 /* A cart leans out of the square as it goes over another. */
@@ -58,5 +59,6 @@ h1 em { color: var(--gold) }
     padding-inline: 0.6rem;
   }
 
-  h1 { font-size: 1.35rem; text-align: center }
+  main > header { text-align: center }
+  h1 { font-size: 1.35rem }
 }

@@ -4,6 +4,7 @@ import ./controls { MoveButtons, Tools }
 import ./ticket { Ticket }
 import ./verdict { Verdict }
 import ./game
+import ./hint { Hint, HintButton }
 import ./market { Lanterns }
 import ./square { Square }
 
@@ -13,12 +14,16 @@ const config = site.Config { wasm: ["site/src/film"] }
 view Page() {
   <main class="dark">
     <Lanterns/>
-    <header><h1>"Untangle the " <em>"Dumpling Lines"</em></h1></header>
+    <header>
+      <h1>"Untangle the " <em>"Dumpling Lines"</em></h1>
+      <p>"Make two separate lines, left to right, in few moves."</p>
+    </header>
     <div class="stage"><Square/></div>
     <div class="side">
       <Ticket/>
       if game.is_declared_free { <Verdict/> } else { <MoveButtons/> }
-      <Tools/>
+      <Tools><HintButton/></Tools>
+      <Hint/>
       <Board/>
     </div>
   </main>

@@ -45,7 +45,7 @@ view Emblem(move: Move) {
   </svg>
 }
 
-pub view Tools() {
+pub view Tools(children: view()) {
   live has_moved = not game.round.steps.is_empty()
 
   <div class="tools">
@@ -55,5 +55,6 @@ pub view Tools() {
     <button disabled={not @has_moved} on.click={game.start_over()}>
       <Icon name={icons.skip_back}/>"Start over"
     </button>
+    children()
   </div>
 }
