@@ -50,6 +50,10 @@ h1 em { color: var(--gold) }
 
 .notice { margin: 0; padding: 0.5rem 0.8rem; border-radius: 8px; background: #5a2230; line-height: 1.35 }
 
+@media (prefers-reduced-motion: reduce) {
+  main * { animation: none !important }
+}
+
 @media (width < 860px) {
   :root { --lanterns-height: 48px }
 

@@ -8,8 +8,9 @@ import ./hint { Hint, HintButton }
 import ./market { Lanterns }
 import ./square { Square }
 
-// Filming a twist takes a few hundred steps of physics, which Wasm does several times faster.
-const config = site.Config { wasm: ["site/src/film"] }
+// Filming a twist or a pull takes hundreds of steps of physics, which Wasm does several times
+// faster.
+const config = site.Config { wasm: ["site/src/film", "site/src/pull"] }
 
 view Page() {
   <main class="dark">

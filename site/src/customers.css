@@ -7,6 +7,12 @@ path { stroke-linecap: round }
 .hand { stroke: #17122b; stroke-width: 1 }
 .features { fill: none; stroke: #2a1712; stroke-width: 2 }
 
+.is_happy { animation: cheer 420ms 2 }
+
+@keyframes cheer {
+  50% { translate: 0 -12px }
+}
+
 @keyframes arrive {
   from { opacity: 0 }
 }

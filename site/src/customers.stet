@@ -25,7 +25,11 @@ fn look_of(customer: Customer, choices: Int) -> Int {
 
 pub view Bodies(crowd: [Customer], radius: F64, are_happy: Bool) {
   for customer in crowd key (customer.line, customer.place) {
-    <g class="customer {customer.line.name}">
+    <g
+      class="customer {customer.line.name}"
+      class.is_happy={are_happy}
+      style.animation-delay="{if are_happy { 45 * (customer.place + 9) } else { 0 }}ms"
+    >
       <path
         class="arm"
         d="M{written(customer.at)} {written(customer.hand)}"

@@ -1,8 +1,10 @@
 // The game that's being played, and the things that a player can do to it.
 import storage
+import ./tug
 import ./curve { Curves }
 import ./fraction { Move }
 import ./menu { Dish }
+import ./motion { each_frame, wants_stillness }
 import ./reel { Reel }
 import ./round { Round }
 import ./scores { Scores }
@@ -19,7 +21,7 @@ var reel = Reel(@puzzle.setup)
 
 pub live tangle = @round.tangle
 pub live frame = @reel.frame()
-pub live curves = Curves.of(@frame)
+pub live curves = tug.curves else Curves.of(@frame)
 pub live is_moving = @reel.is_playing()
 
 // The news waits until the drawing has caught up with the moves.
@@ -33,6 +35,7 @@ pub fn serve(dish: Dish) {
 pub fn start_over() {
   @round = Round(@puzzle.start)
   @reel = Reel(@puzzle.setup)
+  tug.forget()
 }
 
 pub fn can_make(move: Move) -> Bool { not @tangle.is_free() and @tangle.allows(move) }
@@ -42,7 +45,7 @@ pub fn make(move: Move) {
   @reel.play(move, @tangle)
   @round.make(move)
   if @tangle.is_free() { save_score(@dish, @round.steps.size) }
-  if wants_stillness() { @reel.skip_to_end() }
+  show_change()
 }
 
 fn save_score(dish: Dish, moves: Int) { @saved.change(scores => scores.record(dish, moves)) }
@@ -50,18 +53,20 @@ fn save_score(dish: Dish, moves: Int) { @saved.change(scores => scores.record(di
 pub fn undo() {
   step = @round.undo() else return
   @reel.rewind(step.move, step.before)
+  show_change()
+}
+
+fn show_change() {
+  tug.forget()
   if wants_stillness() { @reel.skip_to_end() }
 }
 
-fn wants_stillness() -> Bool { Window.matches_media("(prefers-reduced-motion: reduce)") }
+pub fn pull_tight() {
+  if @is_declared_free { tug.pull(Curves.of(@frame)) }
+}
 
 task show_films {
   run while @is_moving
 
-  var last_frame = await Window.next_frame()
-  loop {
-    now = await Window.next_frame()
-    @reel.advance((now - last_frame) / 1000.0)
-    last_frame = now
-  }
+  await each_frame(seconds => @reel.advance(seconds))
 }

@@ -2,9 +2,11 @@
 import ./carts { Carts }
 import ./crowd { crowd_along, customer_radius }
 import ./customers { Bodies, Hands }
+import ./feast { Feast }
 import ./game
 import ./market { Ground }
 import ./ropes { Ropes }
+import ./tug
 
 pub view Square() {
   live crowd = crowd_along(game.curves)
@@ -15,6 +17,9 @@ pub view Square() {
     <Bodies crowd={@crowd} radius={@radius} are_happy={game.is_declared_free}/>
     <Ropes curves={game.curves}/>
     <Hands crowd={@crowd} radius={@radius}/>
+    if tug.is_taut {
+      <Feast dumplings={game.puzzle.dumplings_for(game.round.steps.size)}/>
+    }
     <Carts curves={game.curves} vaulting={game.frame.vaulting}/>
   </svg>
 }

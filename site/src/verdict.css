@@ -9,7 +9,7 @@
 
 header { display: flex; align-items: center; justify-content: space-between; gap: 0.5rem }
 h2 { margin: 0; color: #a9f5dc; font: 700 1.4rem var(--font-heading) }
-p { margin: 0.3rem 0 0.65rem; line-height: 1.35 }
+p { min-height: 2lh; margin: 0.3rem 0 0.65rem; font-size: 0.9rem; line-height: 1.35 }
 
 @keyframes rise {
   from { opacity: 0; translate: 0 0.5rem }

@@ -1,6 +1,7 @@
 // What a player is told once the fraction is zero.
 import ./dumplings { Dumplings }
 import ./game
+import ./tug
 
 pub view Verdict() {
   live moves = game.round.steps.size
@@ -10,13 +11,38 @@ pub view Verdict() {
       <h2>"The lines are free!"</h2>
       <Dumplings earned={game.puzzle.dumplings_for(@moves)}/>
     </header>
-    <p>{comment_on(@moves, game.puzzle.par)}</p>
+    <p role="status">
+      <span>{comment_on(@moves, game.puzzle.par)}</span>
+      " "
+      <span class="ropes-now">{about_the_ropes()}</span>
+    </p>
     <div class="tools">
+      <PullButton/>
       if game.dish.next() is some(next) {
-        <button on.click={game.serve(next)}>"Next order"</button>
+        <button class.primary={tug.is_pulling} on.click={game.serve(next)}>"Next order"</button>
       }
     </div>
   </section>
+}
+
+view PullButton() {
+  <button
+    autofocus
+    class.primary={not tug.is_pulling}
+    disabled={tug.has_snagged}
+    on.click={if tug.is_pulling { tug.let_go() } else { game.pull_tight() }}
+  >
+    if tug.is_pulling { "Put them back" } else { "Pull them tight" }
+  </button>
+}
+
+fn about_the_ropes() -> Text {
+  if tug.has_snagged {
+    return "This one jams when it's pulled, and would have to be picked apart by hand."
+  }
+
+  if tug.is_taut { return "Every crossing has slid away." }
+  "They may look knotted, but their fraction is zero."
 }
 
 fn comment_on(moves: Int, par: Int) -> Text {
