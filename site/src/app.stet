@@ -1,4 +1,5 @@
 import site
+import widgets/toasts
 import ./board { Board }
 import ./controls { MoveButtons, Tools }
 import ./ticket { Ticket }
@@ -27,5 +28,6 @@ view Page() {
       <Hint/>
       <Board/>
     </div>
+    <toasts.ToastList/>
   </main>
 }

@@ -1,4 +1,5 @@
 // The menu board, from which any order can be chosen.
+import icons { Icon }
 import ./dumplings { Dumplings }
 import ./game
 import ./menu { Dish }
@@ -14,8 +15,8 @@ pub view Board() {
         <li>
           <button
             aria-label="{dish.title}, {game.scores.dumplings(dish)} of 3 dumplings"
-            aria-pressed={dish == game.dish}
-            on.click={game.serve(dish)}
+            aria-pressed={game.order == :dish(dish)}
+            on.click={game.serve(:dish(dish))}
           >
             "{Int(dish) + 1}"
             <Dumplings earned={game.scores.dumplings(dish)}/>
@@ -23,5 +24,8 @@ pub view Board() {
         </li>
       }
     </ol>
+    <div class="tools">
+      <button on.click={game.serve_surprise()}><Icon name={icons.dices}/>"Surprise me"</button>
+    </div>
   </section>
 }

@@ -3,8 +3,10 @@ import storage
 import ./tug
 import ./curve { Curves }
 import ./fraction { Move }
+import ./link { linked_order, show_in_address }
 import ./menu { Dish }
 import ./motion { each_frame, wants_stillness }
+import ./order { Order, surprise }
 import ./reel { Reel }
 import ./round { Round }
 import ./scores { Scores }
@@ -12,8 +14,8 @@ import ./scores { Scores }
 live saved = storage.slot("dumpling-lines.scores", Scores {})
 pub live scores = @saved.value
 
-pub var dish = @scores.next_dish()
-pub live puzzle = @dish.puzzle()
+pub var order: Order = linked_order() else :dish(@scores.next_dish())
+pub live puzzle = @order.puzzle()
 
 // The reel has a resting place for every move of the setup and the round, so they change together.
 pub var round = Round(@puzzle.start)
@@ -27,10 +29,13 @@ pub live is_moving = @reel.is_playing()
 // The news waits until the drawing has caught up with the moves.
 pub live is_declared_free = @tangle.is_free() and not @is_moving
 
-pub fn serve(dish: Dish) {
-  @dish = dish
+pub fn serve(order: Order) {
+  @order = order
   start_over()
+  show_in_address(order)
 }
+
+pub fn serve_surprise() { serve(:special(surprise(Random.below(1_000_000_000)))) }
 
 pub fn start_over() {
   @round = Round(@puzzle.start)
@@ -44,7 +49,7 @@ pub fn make(move: Move) {
   if not can_make(move) { return }
   @reel.play(move, @tangle)
   @round.make(move)
-  if @tangle.is_free() { save_score(@dish, @round.steps.size) }
+  if @tangle.is_free() and @order is :dish(dish) { save_score(dish, @round.steps.size) }
   show_change()
 }
 

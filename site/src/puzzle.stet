@@ -36,7 +36,14 @@ pub fn has_rope_to_finish(tangle: Tangle) -> Bool {
 // A puzzle is written with a T for each twist and an R for each rotation, as in "TTRT".
 pub fn Puzzle.read(word: Str) -> Puzzle? {
   if not word.bytes.all(letter => letter is 'T' | 'R') { return none }
-  Puzzle.tied_by(word.bytes.map(letter => if letter == 'T' { Move.twist } else { Move.rotate }))
+
+  // Four rotations change nothing, and a link that had thousands would take a long time to draw.
+  letters = word.replace("RRRR", "")
+  Puzzle.tied_by(letters.bytes.map(letter => if letter == 'T' { Move.twist } else { Move.rotate }))
+}
+
+pub fn Puzzle.word(self) -> Text {
+  @setup.map(move => if move == :twist { "T" } else { "R" }).join("")
 }
 
 // A finish earns from one to three dumplings.

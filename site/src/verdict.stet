@@ -18,9 +18,7 @@ pub view Verdict() {
     </p>
     <div class="tools">
       <PullButton/>
-      if game.dish.next() is some(next) {
-        <button class.primary={tug.is_pulling} on.click={game.serve(next)}>"Next order"</button>
-      }
+      <NextButton/>
     </div>
   </section>
 }
@@ -34,6 +32,16 @@ view PullButton() {
   >
     if tug.is_pulling { "Put them back" } else { "Pull them tight" }
   </button>
+}
+
+view NextButton() {
+  if game.order is :dish(dish) and dish.next() is some(next) {
+    <button class.primary={tug.is_pulling} on.click={game.serve(:dish(next))}>"Next order"</button>
+  } else {
+    <button class.primary={tug.is_pulling} on.click={game.serve_surprise()}>
+      "Try a surprise"
+    </button>
+  }
 }
 
 fn about_the_ropes() -> Text {

@@ -1,0 +1,37 @@
+import test_tabs { css, open_tab, wait }
+import ./helpers { choose, drawing, figures, play, says_free, shows }
+
+with test_tabs
+
+test "a link opens its own tangle, which earns nothing on the menu" {
+  tab = open_tab("/?tangle=TTRTTRT")
+  expect shows(tab, 5, 1, 3) and figures(tab) == ["0", "4", "5"]
+  play(tab, "RTTT")
+  expect says_free(tab) and tab.texts(css(".total")) == ["0 of 36 dumplings"]
+}
+
+test "a surprise can be shared, and is forgotten on going back to the menu" {
+  tab = open_tab("/")
+  tab.click("Surprise me")
+  tab.click("Copy the link")
+  link = tab.copied() else panic("nothing was copied")
+  expect link.starts_with("http")
+
+  friend = open_tab("/?" + (link.cut('?').1 else ""), browser: "friend")
+  expect friend.is_visible("Tonight's special") and drawing(friend) == drawing(tab)
+
+  choose(tab, 2)
+  tab.reload()
+  expect tab.is_visible("Order 1 of 12")
+}
+
+test "a link that can't be played says so" {
+  tab = open_tab("/?tangle=" + each("", "soup", "TRT", "T".repeat(20)))
+  wait(100ms)
+  expect tab.is_visible("Order 1 of 12") and tab.has_text(css(".toast"), "isn't a tangle")
+}
+
+test "a link with thousands of rotations opens at once" {
+  tab = open_tab("/?tangle=TT" + "R".repeat(4001))
+  expect shows(tab, 2, -1, 2) and tab.count(css(".toast")) == 0
+}

@@ -1,0 +1,29 @@
+// What the player has been asked to do.
+import random
+import ./fraction { Move }
+import ./menu { Dish }
+import ./puzzle { Puzzle }
+
+// A special is a puzzle that's not on the menu, and has a link of its own.
+pub type Order = dish(Dish) | special(Puzzle)
+
+pub fn Order.puzzle(self) -> Puzzle {
+  match self {
+    :dish(dish) => dish.puzzle()
+    :special(puzzle) => puzzle
+  }
+}
+
+// Tries random moves until they tie something that's about as hard as the middle of the menu.
+pub fn surprise(seed: Int) -> Puzzle {
+  var rng = random.new(seed)
+  loop {
+    var setup = List<Move>()
+    for _ in 0..rng.between(6, 10) {
+      setup.push(:twist)
+      if rng.chance(0.4) { setup.push(:rotate) }
+    }
+
+    if Puzzle.tied_by(setup) is some(puzzle) and 6 <= puzzle.par <= 14 { return puzzle }
+  }
+}
