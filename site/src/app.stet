@@ -1,5 +1,6 @@
 import site
 import widgets/toasts
+import ./workshop { Workshop }
 import ./board { Board }
 import ./controls { MoveButtons, Tools }
 import ./ticket { Ticket }
@@ -23,8 +24,13 @@ view Page() {
     <div class="stage"><Square/></div>
     <div class="side">
       <Ticket/>
-      if game.is_declared_free { <Verdict/> } else { <MoveButtons/> }
+      if game.is_declared_free and game.puzzle is some(puzzle) {
+        <Verdict par={puzzle.par}/>
+      } else {
+        <MoveButtons/>
+      }
       <Tools><HintButton/></Tools>
+      if game.order == :workshop { <Workshop/> }
       <Hint/>
       <Board/>
     </div>

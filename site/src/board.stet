@@ -26,6 +26,9 @@ pub view Board() {
     </ol>
     <div class="tools">
       <button on.click={game.serve_surprise()}><Icon name={icons.dices}/>"Surprise me"</button>
+      <button aria-pressed={game.order == :workshop} on.click={game.serve(:workshop)}>
+        <Icon name={icons.chef_hat}/>"Tie your own"
+      </button>
     </div>
   </section>
 }

@@ -29,7 +29,7 @@ pub view MoveButtons() {
       </button>
     }
   </div>
-  if not game.tangle.allows(:twist) and not game.tangle.is_free() {
+  if not game.tangle.allows(:twist) and game.can_make(:rotate) {
     <p class="notice" role="alert">
       "The ropes have run out at {most_crossings} crossings. Undo some twists, or start over."
     </p>

@@ -1,5 +1,6 @@
 // The game that's being played, and the things that a player can do to it.
 import storage
+import ./tangle { Tangle }
 import ./tug
 import ./curve { Curves }
 import ./fraction { Move }
@@ -16,10 +17,12 @@ pub live scores = @saved.value
 
 pub var order: Order = linked_order() else :dish(@scores.next_dish())
 pub live puzzle = @order.puzzle()
+live start = @puzzle?.start else Tangle()
+live setup: List<Move> = @puzzle?.setup else []
 
 // The reel has a resting place for every move of the setup and the round, so they change together.
-pub var round = Round(@puzzle.start)
-var reel = Reel(@puzzle.setup)
+pub var round = Round(@start)
+var reel = Reel(@setup)
 
 pub live tangle = @round.tangle
 pub live frame = @reel.frame()
@@ -28,6 +31,9 @@ pub live is_moving = @reel.is_playing()
 
 // The news waits until the drawing has caught up with the moves.
 pub live is_declared_free = @tangle.is_free() and not @is_moving
+
+// The workshop is generous.
+pub live dumplings = @puzzle?.dumplings_for(@round.steps.size) else 3
 
 pub fn serve(order: Order) {
   @order = order
@@ -38,12 +44,15 @@ pub fn serve(order: Order) {
 pub fn serve_surprise() { serve(:special(surprise(Random.below(1_000_000_000)))) }
 
 pub fn start_over() {
-  @round = Round(@puzzle.start)
-  @reel = Reel(@puzzle.setup)
+  @round = Round(@start)
+  @reel = Reel(@setup)
   tug.forget()
 }
 
-pub fn can_make(move: Move) -> Bool { not @tangle.is_free() and @tangle.allows(move) }
+// A puzzle is over once its lines are free, but the workshop never is.
+pub fn can_make(move: Move) -> Bool {
+  @tangle.allows(move) and (@order == :workshop or not @tangle.is_free())
+}
 
 pub fn make(move: Move) {
   if not can_make(move) { return }

@@ -4,13 +4,15 @@ import ./fraction { Move }
 import ./menu { Dish }
 import ./puzzle { Puzzle }
 
-// A special is a puzzle that's not on the menu, and has a link of its own.
-pub type Order = dish(Dish) | special(Puzzle)
+// A special is a puzzle that's not on the menu, and has a link of its own. In the workshop there's
+// no puzzle, and the player starts from two separate lines.
+pub type Order = dish(Dish) | special(Puzzle) | workshop
 
-pub fn Order.puzzle(self) -> Puzzle {
+pub fn Order.puzzle(self) -> Puzzle? {
   match self {
     :dish(dish) => dish.puzzle()
     :special(puzzle) => puzzle
+    :workshop => none
   }
 }
 

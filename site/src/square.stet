@@ -18,7 +18,7 @@ pub view Square() {
     <Ropes curves={game.curves}/>
     <Hands crowd={@crowd} radius={@radius}/>
     if tug.is_taut {
-      <Feast dumplings={game.puzzle.dumplings_for(game.round.steps.size)}/>
+      <Feast dumplings={game.dumplings}/>
     }
     <Carts curves={game.curves} vaulting={game.frame.vaulting}/>
   </svg>

@@ -17,10 +17,14 @@ pub view Ticket() {
           <button class="link" on.click={link.copy_link()}>"Copy the link"</button>
         </p>
       }
+      :workshop => {
+        <Heading title="Your own recipe" note="Off the menu"/>
+        <p>"Tangle the lines however you like, and then make a puzzle of them for a friend."</p>
+      }
     }
     <dl>
       <Figure name="Moves" value={game.round.steps.size}/>
-      <Figure name="Fewest possible" value={game.puzzle.par}/>
+      if game.puzzle is some(puzzle) { <Figure name="Fewest possible" value={puzzle.par}/> }
       <Figure name="Crossings" value={game.tangle.crossings.size}/>
     </dl>
   </section>

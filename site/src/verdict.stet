@@ -3,16 +3,16 @@ import ./dumplings { Dumplings }
 import ./game
 import ./tug
 
-pub view Verdict() {
+pub view Verdict(par: Int) {
   live moves = game.round.steps.size
 
   <section class="verdict" aria-label="Result">
     <header>
       <h2>"The lines are free!"</h2>
-      <Dumplings earned={game.puzzle.dumplings_for(@moves)}/>
+      <Dumplings earned={game.dumplings}/>
     </header>
     <p role="status">
-      <span>{comment_on(@moves, game.puzzle.par)}</span>
+      <span>{comment_on(@moves, par)}</span>
       " "
       <span class="ropes-now">{about_the_ropes()}</span>
     </p>
@@ -23,7 +23,7 @@ pub view Verdict() {
   </section>
 }
 
-view PullButton() {
+pub view PullButton() {
   <button
     autofocus
     class.primary={not tug.is_pulling}
@@ -44,7 +44,7 @@ view NextButton() {
   }
 }
 
-fn about_the_ropes() -> Text {
+pub fn about_the_ropes() -> Text {
   if tug.has_snagged {
     return "This one jams when it's pulled, and would have to be picked apart by hand."
   }
