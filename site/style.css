@@ -41,7 +41,7 @@ h1 + p { margin: 0.15rem 0 0; color: var(--dim); font-size: 0.9rem }
 h1 em { color: var(--gold) }
 
 /* A cart leans out of the square as it goes over another. */
-.square { display: block; width: 100%; overflow: visible }
+.square { display: block; width: 100%; overflow: visible; user-select: none; touch-action: manipulation }
 
 .tools { display: flex; flex-wrap: wrap; gap: 0.5rem }
 .tools button { flex: 1; min-height: 2.6rem; border: 1px solid var(--panel-edge); background: var(--panel); color: var(--cream) }

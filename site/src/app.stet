@@ -7,6 +7,7 @@ import ./ticket { Ticket }
 import ./verdict { Verdict }
 import ./game
 import ./hint { Hint, HintButton }
+import ./keys
 import ./market { Lanterns }
 import ./square { Square }
 
@@ -15,7 +16,7 @@ import ./square { Square }
 const config = site.Config { wasm: ["site/src/film", "site/src/pull"] }
 
 view Page() {
-  <main class="dark">
+  <main class="dark" on.keydown={keys.press(event)}>
     <Lanterns/>
     <header>
       <h1>"Untangle the " <em>"Dumpling Lines"</em></h1>

@@ -94,3 +94,15 @@ test "for someone who asks for less motion, a move is shown at once" {
   tab.click("Twist")
   expect says_free(tab) and shows(tab, 5, 0, 1)
 }
+
+test "a cart on the left rotates when it's tapped, and one on the right twists when it's dragged" {
+  tab = open_tab("/")
+  tab.click(css(".cart.tea"))
+  wait(1.5s)
+  expect shows(tab, 4, 1, 1)
+  tab.drag(css(".cart.bao"), css(".cart.tea"))
+  wait(1.5s)
+  expect shows(tab, 5, 2, 1)
+  expect tab.name_of(css(".square"))
+    == "Two ropes with 5 crossings. Clockwise from the top left, the carts are red jiaozi, red bao, jade tea, jade wonton."
+}

@@ -2,6 +2,7 @@
 import icons { Icon }
 import ./dumplings { Dumplings }
 import ./game
+import ./help { HelpButton }
 import ./menu { Dish }
 
 pub view Board() {
@@ -29,6 +30,7 @@ pub view Board() {
       <button aria-pressed={game.order == :workshop} on.click={game.serve(:workshop)}>
         <Icon name={icons.chef_hat}/>"Tie your own"
       </button>
+      <HelpButton/>
     </div>
   </section>
 }

@@ -1,4 +1,5 @@
 path { stroke-linecap: round; stroke-linejoin: round }
+.cart { cursor: pointer }
 .glow { pointer-events: none }
 .shadow { fill: #0b0818; opacity: 0.55 }
 .inside { fill: #8a4a26 }

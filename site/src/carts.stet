@@ -1,5 +1,6 @@
 // The four food carts. Each is drawn around the origin, and then moved to the end of its rope.
 import ./curve { Curves }
+import ./fraction { Move }
 import ./paint { written }
 import ./tangle { Cart }
 
@@ -7,7 +8,7 @@ import ./tangle { Cart }
 const passing_distance = 260.0
 
 // `vaulting` is the cart that goes over if two of them meet. It's drawn last, and larger.
-pub view Carts(curves: Curves, vaulting: Cart?) {
+pub view Carts(curves: Curves, vaulting: Cart?, on.push: Move) {
   for cart in Cart.all.sorted_by(cart => cart == vaulting) key cart {
     place = curves.end_at(cart)
     size = 1.0 + closeness(curves, cart) * (if cart == vaulting { 0.2 } else { -0.2 })
@@ -15,6 +16,10 @@ pub view Carts(curves: Curves, vaulting: Cart?) {
     <g
       class="cart {cart.line.name} {cart.name}"
       transform="translate({written(place * 1.07)}) scale({size})"
+      on.click={on.push(if place.x > 0.0 { :twist } else { :rotate })}
+      // With these two, a cart that's dragged still gets its click, wherever it's let go.
+      on.pointerdown={}
+      on.pointermove={}
     >
       <Stall cart={cart}/>
     </g>

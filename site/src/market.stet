@@ -20,6 +20,16 @@ pub view Ground() {
   <rect class="curb" x="-490" y="-490" width="980" height="980" rx="70" fill="url(#paving)"/>
 }
 
+// Arrows are chalked on the ground, to show where the carts on each side will go.
+pub view Chalk() {
+  <g class="chalk">
+    <path d="M-420 150Q-462 0 -420 -150M-446 -130L-420 -150L-408 -119"/>
+    <text transform="translate(-452 0) rotate(-90)">"rotate"</text>
+    <path d="M420 150Q462 0 420 -150M446 -130L420 -150L408 -119M446 130L420 150L408 119"/>
+    <text transform="translate(452 0) rotate(90)">"twist"</text>
+  </g>
+}
+
 // Lanterns hang in swags of three across the top of the page.
 pub view Lanterns() {
   <svg

@@ -4,22 +4,37 @@ import ./crowd { crowd_along, customer_radius }
 import ./customers { Bodies, Hands }
 import ./feast { Feast }
 import ./game
-import ./market { Ground }
+import ./market { Chalk, Ground }
 import ./ropes { Ropes }
+import ./tangle { Tangle }
 import ./tug
 
 pub view Square() {
   live crowd = crowd_along(game.curves)
   live radius = customer_radius(game.curves)
 
-  <svg class="square" viewBox="-500 -500 1000 1000" role="img" aria-label="The square">
+  <svg
+    class="square"
+    viewBox="-500 -500 1000 1000"
+    role="img"
+    aria-label={description_of(game.tangle)}
+  >
     <Ground/>
+    <Chalk/>
     <Bodies crowd={@crowd} radius={@radius} are_happy={game.is_declared_free}/>
     <Ropes curves={game.curves}/>
     <Hands crowd={@crowd} radius={@radius}/>
     if tug.is_taut {
       <Feast dumplings={game.dumplings}/>
     }
-    <Carts curves={game.curves} vaulting={game.frame.vaulting}/>
+    <Carts curves={game.curves} vaulting={game.frame.vaulting} on.push={game.make(value)}/>
   </svg>
+}
+
+fn description_of(tangle: Tangle) -> Text {
+  corners = tangle.corners
+  carts = [corners.top_left, corners.top_right, corners.bottom_right, corners.bottom_left]
+  names = carts.map(cart => "{cart.line.name} {cart.name}").join(", ")
+  crossings = tangle.crossings.size.with_noun("crossing", "crossings")
+  "Two ropes with {crossings}. Clockwise from the top left, the carts are {names}."
 }

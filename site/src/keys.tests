@@ -1,0 +1,32 @@
+import test_tabs { css, open_tab, role, wait }
+import ./helpers { figures, says_free, shows }
+
+with test_tabs
+
+test "the game can be played from the keyboard" {
+  tab = open_tab("/")
+  for key in ["r", "t", "t", "u", "h"] { tab.press(key) }
+
+  wait(1.5s)
+  expect shows(tab, 5, 2, 1) and tab.is_visible(role(:img, "The fraction is 2"))
+}
+
+test "a held key makes one move, and keys make none once the lines are free" {
+  tab = open_tab("/?tangle=T")
+  tab.key_down("r")
+  tab.key_repeat("r")
+  tab.key_up("r")
+  for key in ["t", "t", "r"] { tab.press(key) }
+
+  wait(1.5s)
+  expect says_free(tab) and figures(tab) == ["2", "2", "2"] and tab.is_focused("Pull them tight")
+}
+
+test "keys make no moves behind the help" {
+  tab = open_tab("/")
+  tab.click("Help")
+  tab.press("t")
+  expect tab.is_visible(role(:dialog, "How it works"))
+  tab.click("Back to the market")
+  expect figures(tab) == ["0", "1", "4"] and tab.count(css("dialog")) == 0
+}
