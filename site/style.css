@@ -24,8 +24,8 @@ html, body, main { background: var(--night); color: var(--cream) }
 
 main {
   display: grid;
-  grid-template: "square title" auto "square side" 1fr / minmax(0, calc(100dvh - 92px)) 25rem;
-  gap: 0.75rem 2.25rem;
+  grid-template: "square title" auto "square side" 1fr / minmax(0, calc(100dvh - 92px)) min(25rem, 50vw);
+  gap: 0.75rem 2.5vw;
   justify-content: center;
   max-width: none;
   overflow-x: clip;
@@ -33,7 +33,7 @@ main {
 }
 
 main > header { grid-area: title }
-main > .stage { grid-area: square }
+main > .stage { grid-area: square; position: sticky; top: 1rem; align-self: start }
 main > .side { grid-area: side; display: flex; flex-direction: column; gap: 0.7rem; min-width: 0 }
 
 h1 { margin: 0; font: 700 1.7rem/1.15 var(--font-heading) }
@@ -54,15 +54,16 @@ h1 em { color: var(--gold) }
   main * { animation: none !important }
 }
 
-@media (width < 860px) {
+@media (width < 640px), (width < 1100px) and (orientation: portrait) {
   :root { --lanterns-height: 48px }
 
   main {
-    grid-template: "title" "square" "side" / minmax(0, 38rem);
+    grid-template: "title" "square" "side" / minmax(0, min(40rem, max(62dvh, 22rem)));
     gap: 0.6rem;
     padding-inline: 0.6rem;
   }
 
+  main > .stage { position: static }
   main > header { text-align: center }
   h1 { font-size: 1.35rem }
 }

@@ -18,7 +18,7 @@ const config = site.Config { wasm: ["site/src/film", "site/src/pull"] }
 view Page() {
   <main class="dark" on.keydown={keys.press(event)}>
     <Lanterns/>
-    <header>
+    <header id="title">
       <h1>"Untangle the " <em>"Dumpling Lines"</em></h1>
       <p>"Make two separate lines, left to right, in few moves."</p>
     </header>

@@ -1,5 +1,6 @@
+import random
 import test_tabs { css, open_tab, role, wait }
-import ./helpers { corners, figures, play, says_free, shows }
+import ./helpers { choose, corners, figures, play, says_free, shows }
 
 with test_tabs
 
@@ -105,4 +106,44 @@ test "a cart on the left rotates when it's tapped, and one on the right twists w
   expect shows(tab, 5, 2, 1)
   expect tab.name_of(css(".square"))
     == "Two ropes with 5 crossings. Clockwise from the top left, the carts are red jiaozi, red bao, jade tea, jade wonton."
+}
+
+test "the square and the moves are on the screen together, after choosing from the menu" {
+  tab = open_tab("/")
+  (width, height) = each((320, 700), (390, 750), (844, 390), (820, 1180), (1366, 700))
+  tab.resize(width, height)
+  tab.click("Hint")
+  choose(tab, 12)
+  wait(1s)
+  expect not tab.overflows_horizontally(css("html"))
+  for target in [css(".square"), "Twist"] {
+    box = tab.bounding_box(target)
+    expect box.y > -1.0 and box.y + box.height <= F64(height) and box.x + box.width <= F64(width)
+  }
+}
+
+test "whatever is pressed, the drawing ends up agreeing with the hint" {
+  set_time_limit(120s)
+  tab = open_tab("/")
+  tab.click("Hint")
+  buttons = ["Twist", "Twist", "Rotate", "Undo", "Start over", "Pull them tight", "Next order"]
+  var rng = random.new(each(0..12))
+  for _ in 0..14 {
+    button = role(:button, rng.choice(buttons) else panic("there are no buttons"))
+    if tab.is_visible(button) and tab.is_enabled(button) { tab.click(button) }
+    wait(Duration.from_ms(rng.below(3) * rng.below(400)))
+  }
+
+  if tab.is_visible("Put them back") { tab.click("Put them back") }
+  wait(3s)
+  parts = tab.texts(css(".stacked > span")).map(part => part.to_int() else panic("not a number"))
+  top = if tab.has_text(css(".fraction"), "−") { -parts[0] } else { parts[0] }
+  crossings = figures(tab).last()?.to_int() else panic("there's no count of crossings")
+  expect shows(tab, crossings, top, parts.get(1) else 1)
+  expect says_free(tab) == (top == 0)
+}
+
+test "pressing things at random never breaks the page" {
+  set_time_limit(120s)
+  open_tab("/").run_random_steps(50)
 }

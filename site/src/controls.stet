@@ -31,7 +31,7 @@ pub view MoveButtons() {
   </div>
   if not game.tangle.allows(:twist) and game.can_make(:rotate) {
     <p class="notice" role="alert">
-      "The ropes have run out at {most_crossings} crossings. Undo some twists, or start over."
+      "The ropes have run out at {most_crossings} crossings. To twist again, undo a twist or start over."
     </p>
   }
 }

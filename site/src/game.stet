@@ -39,6 +39,9 @@ pub fn serve(order: Order) {
   @order = order
   start_over()
   show_in_address(order)
+
+  // On a phone, the menu is a long way below the square.
+  Window.scroll_into_view("title")
 }
 
 pub fn serve_surprise() { serve(:special(surprise(Random.below(1_000_000_000)))) }

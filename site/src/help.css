@@ -2,3 +2,4 @@
 h2, h3 { color: var(--gold); font-family: var(--font-heading); font-weight: 700; outline: none }
 h2 { font-size: 1.5rem }
 h3 { font-size: 1.15rem }
+.keys { display: grid; grid-template-columns: 1fr 1fr; gap: 0 1.5rem }

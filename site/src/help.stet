@@ -11,7 +11,7 @@ pub view HelpButton() {
     <dialog.Dialog class="help" aria-label="How it works" on.close={@is_open = false}>
       <h2 tabindex="-1" autofocus>"How it works"</h2>
       <Explanation/>
-      <shortcuts.Sheet commands={keys.commands}/>
+      <shortcuts.Sheet class="keys" commands={keys.commands}/>
       <footer class="tools">
         <button class="primary" on.click={@is_open = false}>"Back to the market"</button>
       </footer>

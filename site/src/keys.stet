@@ -9,7 +9,7 @@ pub const commands: List<Command<Shortcut>> = [
   Command { id: :twist, label: "Twist", keys: "t" },
   Command { id: :rotate, label: "Rotate", keys: "r" },
   Command { id: :undo, label: "Undo", keys: "u" },
-  Command { id: :hint, label: "Show or hide the hint", keys: "h" },
+  Command { id: :hint, label: "Hint", keys: "h" },
 ]
 
 var listener = shortcuts.Listener()

@@ -2,7 +2,7 @@
 header { display: flex; align-items: baseline; justify-content: space-between; gap: 1rem }
 h2 { margin: 0; font: 700 1.4rem/1.2 var(--font-heading) }
 header span { color: #a8321f; font-size: 0.75rem; font-weight: 700; letter-spacing: 0.06em; text-transform: uppercase; white-space: nowrap }
-p { min-height: 2lh; margin: 0.25rem 0 0.5rem; font-size: 0.95rem; line-height: 1.35 }
+p { margin: 0.25rem 0 0.5rem; font-size: 0.95rem; line-height: 1.35 }
 .link { color: #a8321f; font-size: inherit; text-decoration: underline }
 
 dl { display: flex; justify-content: space-between; gap: 0.5rem; margin: 0; padding-top: 0.45rem; border-top: 2px dashed #d9bf93 }
