@@ -41,14 +41,43 @@ h1 + p { margin: 0.15rem 0 0; color: var(--dim); font-size: 0.9rem }
 h1 em { color: var(--gold) }
 
 /* A cart leans out of the square as it goes over another. */
-.square { display: block; width: 100%; overflow: visible; user-select: none; touch-action: manipulation }
+
+.square {
+  display: block;
+  width: 100%;
+  overflow: visible;
+  user-select: none;
+  touch-action: manipulation;
+}
 
 .tools { display: flex; flex-wrap: wrap; gap: 0.5rem }
-.tools button { flex: 1; min-height: 2.6rem; border: 1px solid var(--panel-edge); background: var(--panel); color: var(--cream) }
-.tools button:hover:enabled, .tools button[aria-pressed="true"] { border-color: var(--gold); background: #33285a }
-.tools button.primary, .tools button.primary:hover:enabled { border-color: var(--gold); background: var(--gold); color: var(--ink) }
 
-.notice { margin: 0; padding: 0.5rem 0.8rem; border-radius: 8px; background: #5a2230; line-height: 1.35 }
+.tools button {
+  flex: 1;
+  min-height: 2.6rem;
+  border: 1px solid var(--panel-edge);
+  background: var(--panel);
+  color: var(--cream);
+}
+
+.tools button:hover:enabled, .tools button[aria-pressed="true"] {
+  border-color: var(--gold);
+  background: #33285a;
+}
+
+.tools button.primary, .tools button.primary:hover:enabled {
+  border-color: var(--gold);
+  background: var(--gold);
+  color: var(--ink);
+}
+
+.notice {
+  margin: 0;
+  padding: 0.5rem 0.8rem;
+  border-radius: 8px;
+  background: #5a2230;
+  line-height: 1.35;
+}
 
 @media (prefers-reduced-motion: reduce) {
   main * { animation: none !important }

@@ -125,6 +125,7 @@ test "the square and the moves are on the screen together, after choosing from t
 test "whatever is pressed, the drawing ends up agreeing with the hint" {
   set_time_limit(120s)
   tab = open_tab("/")
+  tab.set_frame_rate(10)
   tab.click("Hint")
   buttons = ["Twist", "Twist", "Rotate", "Undo", "Start over", "Pull them tight", "Next order"]
   var rng = random.new(each(0..12))

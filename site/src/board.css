@@ -3,7 +3,15 @@ header { display: flex; align-items: baseline; justify-content: space-between }
 h2 { margin: 0; font: 700 1.1rem var(--font-heading) }
 .total { color: var(--dim); font-size: 0.85rem }
 
-ol { display: grid; grid-template-columns: repeat(6, minmax(0, 1fr)); gap: 0.4rem; margin: 0; padding: 0; list-style: none }
+ol {
+  display: grid;
+  grid-template-columns: repeat(6, minmax(0, 1fr));
+  gap: 0.4rem;
+  margin: 0;
+  padding: 0;
+  list-style: none;
+}
+
 li { margin: 0 }
 
 li button {

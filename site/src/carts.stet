@@ -16,6 +16,7 @@ pub view Carts(curves: Curves, vaulting: Cart?, on.push: Move) {
     <g
       class="cart {cart.line.name} {cart.name}"
       transform="translate({written(place * 1.07)}) scale({size})"
+      role="presentation"
       on.click={on.push(if place.x > 0.0 { :twist } else { :rotate })}
       // With these two, a cart that's dragged still gets its click, wherever it's let go.
       on.pointerdown={}

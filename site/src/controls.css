@@ -22,7 +22,15 @@
 
 .move:active:enabled { box-shadow: 0 1px 0 #a86a17; translate: 0 3px }
 .move svg { justify-self: end; width: 2.1rem; height: 2.1rem }
-.move path { fill: none; stroke: currentColor; stroke-width: 3.5; stroke-linecap: round; stroke-linejoin: round }
+
+.move path {
+  fill: none;
+  stroke: currentColor;
+  stroke-width: 3.5;
+  stroke-linecap: round;
+  stroke-linejoin: round;
+}
+
 .move b { justify-self: start; font: 700 1.5rem var(--font-heading) }
 .move small { grid-area: effect; color: inherit; font-size: 0.82rem; line-height: 1.2 }
 

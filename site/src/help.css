@@ -1,4 +1,12 @@
-.help { width: min(36rem, 100vw - 1.5rem); border: 1px solid var(--panel-edge); background: var(--panel); color: var(--cream); font-size: 0.95rem; line-height: 1.45 }
+.help {
+  width: min(36rem, 100vw - 1.5rem);
+  border: 1px solid var(--panel-edge);
+  background: var(--panel);
+  color: var(--cream);
+  font-size: 0.95rem;
+  line-height: 1.45;
+}
+
 h2, h3 { color: var(--gold); font-family: var(--font-heading); font-weight: 700; outline: none }
 h2 { font-size: 1.5rem }
 h3 { font-size: 1.15rem }
