@@ -28,6 +28,8 @@ pub type Tangle {
 }
   claim @crossings.size <= most_crossings
   claim are_different(@corners)
+  // The numbers stay far below the size at which a browser would have to round them.
+  claim @fraction.top.abs() + @fraction.bottom <= 1 << @crossings.size
   // The fraction is the one that a knot theorist would read from the crossings alone.
   claim is_read_from(@fraction, @crossings, @corners)
 
@@ -94,6 +96,7 @@ pub fn Tangle.allows(self, move: Move) -> Bool {
 // rotation, every cart goes on to the next corner clockwise.
 pub fn Tangle.make(edit self, move: Move) {
   require @allows(move)
+  claim never panics
   claim @fraction == (old @fraction).after(move)
   claim if move == :rotate { @crossings == old @crossings }
   claim if move == :twist { @crossings == old @crossings + [old @next_crossing()] }
