@@ -1,15 +1,15 @@
 import site
 import widgets/toasts
-import ./workshop { Workshop }
 import ./board { Board }
 import ./controls { MoveButtons, Tools }
-import ./ticket { Ticket }
-import ./verdict { Verdict }
 import ./game
 import ./hint { Hint, HintButton }
 import ./keys
 import ./market { Lanterns }
 import ./square { Square }
+import ./ticket { Ticket }
+import ./verdict { Verdict }
+import ./workshop { Workshop }
 
 // Filming a twist or a pull takes hundreds of steps of physics, which Wasm does several times
 // faster.

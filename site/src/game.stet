@@ -1,7 +1,5 @@
 // The game that's being played, and the things that a player can do to it.
 import storage
-import ./tangle { Tangle }
-import ./tug
 import ./curve { Curves }
 import ./fraction { Move }
 import ./link { linked_order, show_in_address }
@@ -11,6 +9,8 @@ import ./order { Order, surprise }
 import ./reel { Reel }
 import ./round { Round }
 import ./scores { Scores }
+import ./tangle { Tangle }
+import ./tug
 
 live saved = storage.slot("dumpling-lines.scores", Scores {})
 pub live scores = @saved.value

@@ -119,7 +119,7 @@ fn Mesh.range_between(self, node: Int, strand: [Int], end: Int) -> F64 {
   @gap
 }
 
-// Moves every node a little, and returns how much further each could safely have gone.
+// Moves every node a little, and returns how far each could safely have gone.
 fn Mesh.step(edit self, neighbors: [Neighbor], errands: [Errand]) -> List<F64> {
   var pushes = @nodes.map(inward_push)
   var room = List.filled(@nodes.size, @gap * safe_share)

@@ -50,6 +50,8 @@ proof fn none_is_shorter(moves: [Move], top: Int, bottom: Int) {
   match moves[0] {
     :twist => {
       none_is_shorter(moves[1..], top + bottom, bottom)
+
+      // This is the one case in which it isn't plain that leaving the method can't help.
       if top > 0 and bottom > 0 { needless_twist_costs_three(top, bottom) }
     }
     :rotate if top > 0 => none_is_shorter(moves[1..], -bottom, top)
