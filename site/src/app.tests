@@ -22,6 +22,13 @@ test "a twist swaps the carts on the right, and a rotation sends them all clockw
   expect corners(tab) == ["jiaozi", "bao", "tea", "wonton"]
 }
 
+test "the lower cart is the one that's seen to go over" {
+  tab = open_tab("/")
+  tab.click("Twist")
+  wait(300ms)
+  expect tab.texts(css(".cart:last-child text")) == ["wonton"]
+}
+
 test "the lines are declared free at zero, with all their crossings still drawn" {
   tab = open_tab("/")
   tab.click("Twist")

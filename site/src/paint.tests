@@ -2,6 +2,7 @@ import ./film { film_of }
 import ./fraction { Move }
 import ./layout { Layout }
 import ./reader { Painted, Reading, read_picture }
+import ./reel { Reel }
 import ./tangle { Tangle }
 
 fn reading_of(layout: Layout) -> Reading {
@@ -30,4 +31,16 @@ test "it can still be read back from the most crowded pictures" {
   pattern: List<Move> = each([:twist, :twist, :twist, :rotate], [:twist, :rotate, :rotate, :rotate])
   repeats = 30 / pattern.count(move => move == :twist)
   check_each_picture(List.filled(repeats, pattern).flat_map(moves => moves))
+}
+
+// The reader goes by the edges, so the colored rope has to be where they are.
+test "the color covers each stretch of edge, and at most one step more at each end" {
+  for coat in coats_of(Curves.of(Reel([:twist, :twist, :rotate, :twist, :twist]).frame())) {
+    (edges, ropes) = (coat.edge.split('M').list(), coat.rope.split('M').list())
+    expect edges.size == ropes.size
+    for i, edge in edges {
+      expect ropes[i].contains(edge)
+        and ropes[i].words().list().size <= edge.words().list().size + 2
+    }
+  }
 }

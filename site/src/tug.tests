@@ -16,6 +16,14 @@ test "free lines can be pulled straight, and let go again" {
   expect shows(tab, 5, 0, 1) and says_free(tab) and tab.count(css(".feast")) == 0
 }
 
+test "the steamer holds only the dumplings that were earned" {
+  tab = open_tab("/")
+  play(tab, "RRT")
+  tab.click("Pull them tight")
+  wait(5s)
+  expect tab.count(css(".feast .is_earned")) == 2
+}
+
 test "undoing in the middle of a pull brings back the moves' own crossings" {
   tab = open_tab("/")
   play(tab, "T")
