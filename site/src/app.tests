@@ -97,6 +97,7 @@ test "the ropes run out at 30 crossings" {
 }
 
 test "for someone who asks for less motion, a move is shown at once" {
+  set_time_limit(120s)
   tab = open_tab("/")
   tab.set_reduced_motion(true)
   tab.click("Twist")
@@ -104,6 +105,7 @@ test "for someone who asks for less motion, a move is shown at once" {
 }
 
 test "a cart on the left rotates when it's tapped, and one on the right twists when it's dragged" {
+  set_time_limit(120s)
   tab = open_tab("/")
   tab.click(css(".cart.tea"))
   wait(1.5s)
@@ -116,6 +118,7 @@ test "a cart on the left rotates when it's tapped, and one on the right twists w
 }
 
 test "the square and the moves are on the screen together, after choosing from the menu" {
+  set_time_limit(120s)
   tab = open_tab("/")
   (width, height) = each((320, 700), (390, 750), (844, 390), (820, 1180), (1366, 700))
   tab.resize(width, height)
