@@ -14,6 +14,12 @@ pub fn Scores.record(edit self, dish: Dish, moves: Int) {
   // No score is ever lost or made worse.
   claim every name, best in old @fewest_moves { (@fewest_moves.get(name) else best + 1) <= best }
 
+  // No other order's score is improved or invented, even one that this menu doesn't have.
+  claim every other: Dish { other == dish or @best(other) == (old self).best(other) }
+  claim every name, best in @fewest_moves {
+    name == dish.name or (old @fewest_moves).get(name) == best
+  }
+
   @fewest_moves[dish.name] = min(moves, @best(dish) else moves)
 }
 
