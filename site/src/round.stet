@@ -1,17 +1,23 @@
 // The moves that a player has made so far, and where they've led.
 import ./fraction { Move }
+import ./knot { knot_of }
 import ./tangle { Tangle }
 
 pub data Step { before: Tangle, move: Move }
 
 pub type Round { pub readonly tangle: Tangle, pub readonly steps: List<Step> }
-  // Each step leads to the next, and the last one leads to the tangle as it is now.
+  // Each step leads to the next, and the last one leads to the tangle as it is now. That goes for
+  // the crossings and the corners, as well as the fraction.
   claim every i, step in @steps {
-    step.before.fraction.after(step.move)
-      == (if i + 1 < @steps.size { @steps[i + 1].before } else { @tangle }).fraction
+    knot_of(step.before).after(step.move)
+      == knot_of(if i + 1 < @steps.size { @steps[i + 1].before } else { @tangle })
   }
 
-pub fn Round.new(start: Tangle) -> Round { Round { tangle: start, steps: [] } }
+pub fn Round.new(start: Tangle) -> Round {
+  claim result.tangle == start and result.steps.is_empty()
+
+  Round { tangle: start, steps: [] }
+}
 
 pub fn Round.make(edit self, move: Move) {
   require @tangle.allows(move)

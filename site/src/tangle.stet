@@ -1,6 +1,7 @@
 // A tangle of two ropes: where the four carts stand, which has passed over which, and the fraction
 // that it all adds up to. Nothing here knows where the ropes lie on the ground.
 import ./fraction { Fraction, Move, is_written }
+import ./knot { knot_of, tied }
 
 // The ropes are only so long, and a drawing with more crossings than this couldn't be followed.
 pub const most_crossings = 30
@@ -66,6 +67,7 @@ spec fn is_read_from(fraction: Fraction, crossings: [Crossing], corners: Corners
 // Two separate lines, the red one along the top and the jade one along the bottom.
 pub fn Tangle.new() -> Tangle {
   claim result.fraction.top == 0 and result.crossings.is_empty()
+  claim knot_of(result) == tied([])
 
   Tangle {
     fraction: Fraction.zero(),
@@ -89,6 +91,8 @@ pub fn Tangle.is_free(self) -> Bool {
 }
 
 pub fn Tangle.allows(self, move: Move) -> Bool {
+  claim result == (knot_of(self).after(move).crossings.size <= 30)
+
   move == :rotate or @crossings.size < most_crossings
 }
 
@@ -100,6 +104,7 @@ pub fn Tangle.make(edit self, move: Move) {
   claim @fraction == (old @fraction).after(move)
   claim if move == :rotate { @crossings == old @crossings }
   claim if move == :twist { @crossings == old @crossings + [old @next_crossing()] }
+  claim knot_of(self) == knot_of(old self).after(move)
 
   Corners { top_left, top_right, bottom_right, bottom_left } = @corners
   if move == :twist { @crossings.push(@next_crossing()) }
