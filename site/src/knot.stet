@@ -41,6 +41,7 @@ pub spec fn Knot.after(self, move: Move) -> Knot {
 // What the moves make of two separate lines.
 pub spec fn tied(moves: [Move]) -> Knot {
   claim result.crossings.size == moves.count_of(:twist)
+  claim result.bottom > 0 or (result.bottom == 0 and result.top > 0)
 
   last = moves.last() else return Knot {
     top: 0,
@@ -55,4 +56,19 @@ pub spec fn tied(moves: [Move]) -> Knot {
   }
 
   tied(moves[..moves.size - 1]).after(last)
+}
+
+// Whether these moves would leave the lines free, without the ropes running out on the way.
+pub spec fn Knot.is_freed_by(self, moves: [Move]) -> Bool {
+  @after_all(moves).top == 0 and @crossings.size + moves.count_of(:twist) <= 30
+}
+
+pub spec fn Knot.after_all(self, moves: [Move]) -> Knot {
+  decreases moves.size
+
+  if moves.is_empty() { self } else { @after(moves[0]).after_all(moves[1..]) }
+}
+
+pub spec fn Knot.can_be_freed(self) -> Bool {
+  any moves: List<Move> { @is_freed_by(moves) }
 }

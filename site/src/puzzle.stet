@@ -1,6 +1,7 @@
 // A tangle to be undone, along with the moves that tied it.
 import ./fraction { Move }
-import ./solver { shortest_way }
+import ./knot { Knot, knot_of, tied }
+import ./solver { frees_the_knot, shortest_way }
 import ./tangle { Tangle, most_crossings }
 
 pub type Puzzle {
@@ -9,27 +10,62 @@ pub type Puzzle {
   // This is the fewest moves that will free it.
   pub readonly par: Int,
 }
+  // It's drawn from `setup` and counted from `start`, and those are the same tangle.
+  claim knot_of(@start) == tied(@setup)
   claim not @start.is_free()
   claim @par == shortest_way(@start.fraction).size
   // There's enough rope to free it in that many.
   claim @start.crossings.size + shortest_way(@start.fraction).count_of(:twist) <= most_crossings
+  // The same, said of the tangle itself and without the solver.
+  claim any way: List<Move> { way.size == @par and knot_of(@start).is_freed_by(way) }
+  claim every moves: List<Move> {
+    knot_of(@start).after_all(moves).top != 0 or @par <= moves.size
+  }
+
+// Whether there's something to undo, and enough rope to undo it.
+pub spec fn is_playable(knot: Knot) -> Bool { knot.top != 0 and knot.can_be_freed() }
 
 // Returns none if the moves leave the lines free, or use so much rope that they couldn't be freed.
 pub fn Puzzle.tied_by(setup: [Move]) -> Puzzle? {
+  claim (result is not none) == is_playable(tied(setup))
+  claim if result is some(puzzle) { puzzle.setup == setup }
+  claim never panics except ["deep recursion"]
+
   var start = Tangle()
-  for move in setup {
+  for i, move in setup {
+    invariant knot_of(start) == tied(setup[..i])
+
     if not start.allows(move) { return none }
     start.make(move)
   }
 
   if start.is_free() or not has_rope_to_finish(start) { return none }
-  par = shortest_way(start.fraction).size
-  Puzzle { setup, start, par }
+  way = shortest_way(start.fraction)
+  proof frees_the_knot(way, knot_of(start))
+  prove knot_of(start).is_freed_by(way)
+  prove every moves: List<Move> {
+    knot_of(start).after_all(moves).top != 0 or way.size <= moves.size
+  } by {
+    frees_the_knot(moves, knot_of(start))
+  }
+
+  Puzzle { setup, start, par: way.size }
 }
 
 // Whether the shortest way from here would end before the ropes ran out.
 pub fn has_rope_to_finish(tangle: Tangle) -> Bool {
-  twists = shortest_way(tangle.fraction).count(move => move == :twist)
+  // If it wouldn't, no other way would.
+  claim result == knot_of(tangle).can_be_freed()
+
+  way = shortest_way(tangle.fraction)
+  twists = way.count(move => move == :twist)
+  proof frees_the_knot(way, knot_of(tangle))
+  prove every moves: List<Move> {
+    not knot_of(tangle).is_freed_by(moves) or twists <= moves.count_of(:twist)
+  } by {
+    frees_the_knot(moves, knot_of(tangle))
+  }
+
   tangle.crossings.size + twists <= most_crossings
 }
 

@@ -16,6 +16,12 @@ test "nor is a tangle that there isn't the rope to undo" {
   expect Puzzle.read("T".repeat(each(11, 31, 500))) is none
 }
 
+test "a tangle that takes the very last of the rope is a puzzle" {
+  // A twist of 1/0 uses up a crossing, and leaves the fraction alone.
+  expect Puzzle.read("RTR" + "T".repeat(10))?.par == 29
+  expect Puzzle.read("RTTR" + "T".repeat(10)) is none
+}
+
 test "par earns three dumplings, and up to four more moves earn two" {
   puzzle = Dish.mandu.puzzle()
   expect [5, 6, 9, 10, 99].map(moves => puzzle.dumplings_for(moves)) == [3, 2, 2, 1, 1]
