@@ -72,3 +72,12 @@ pub spec fn Knot.after_all(self, moves: [Move]) -> Knot {
 pub spec fn Knot.can_be_freed(self) -> Bool {
   any moves: List<Move> { @is_freed_by(moves) }
 }
+
+pub proof fn tied_in_two_parts(first: [Move], rest: [Move]) {
+  claim tied(first + rest) == tied(first).after_all(rest)
+  decreases rest.size
+
+  if rest.is_empty() { return }
+  tied_in_two_parts(first + [rest[0]], rest[1..])
+  prove first + [rest[0]] + rest[1..] == first + rest
+}

@@ -1,5 +1,5 @@
 import test_tabs { css, open_tab, wait }
-import ./helpers { choose, drawing, figures, play, says_free, shows }
+import ./helpers { choose, corners, drawing, figures, play, says_free, shows }
 
 with test_tabs
 
@@ -34,4 +34,16 @@ test "a link that can't be played says so" {
 test "a link with thousands of rotations opens at once" {
   tab = open_tab("/?tangle=TT" + "R".repeat(4001))
   expect shows(tab, 2, -1, 2) and tab.count(css(".toast")) == 0
+}
+
+test "a home-made tangle reaches a friend as it was tied, even with a full turn in it" {
+  tab = open_tab("/")
+  tab.click("Tie your own")
+  play(tab, "TTRRRRRTRRRRT")
+  tab.click("Make it a puzzle")
+  friend = open_tab(tab.address(), browser: "friend")
+  for player in [tab, friend] {
+    expect shows(player, 4, 3, 2) and figures(player) == ["0", "6", "4"]
+    expect corners(player) == ["wonton", "jiaozi", "bao", "tea"]
+  }
 }

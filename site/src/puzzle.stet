@@ -1,6 +1,6 @@
 // A tangle to be undone, along with the moves that tied it.
 import ./fraction { Move }
-import ./knot { Knot, knot_of, tied }
+import ./knot { Knot, knot_of, tied, tied_in_two_parts }
 import ./solver { frees_the_knot, shortest_way }
 import ./tangle { Tangle, most_crossings }
 
@@ -70,16 +70,58 @@ pub fn has_rope_to_finish(tangle: Tangle) -> Bool {
 }
 
 // A puzzle is written with a T for each twist and an R for each rotation, as in "TTRT".
+pub spec fn moves_in(word: [u8]) -> [Move] {
+  word.map(letter => if letter == 'T' { Move.twist } else { Move.rotate })
+}
+
+spec fn is_spelled_right(word: [u8]) -> Bool {
+  every letter in word { letter is 'T' | 'R' }
+}
+
 pub fn Puzzle.read(word: Str) -> Puzzle? {
+  claim (result is not none)
+    == (is_spelled_right(word.bytes) and is_playable(tied(moves_in(word.bytes))))
+  claim if result is some(puzzle) { knot_of(puzzle.start) == tied(moves_in(word.bytes)) }
+  claim never panics except ["deep recursion"]
+
   if not word.bytes.all(letter => letter is 'T' | 'R') { return none }
 
   // Four rotations change nothing, and a link that had thousands would take a long time to draw.
   letters = word.replace("RRRR", "")
+  proof full_turns_change_nothing([], word.bytes)
   Puzzle.tied_by(letters.bytes.map(letter => if letter == 'T' { Move.twist } else { Move.rotate }))
 }
 
 pub fn Puzzle.word(self) -> Text {
+  claim is_spelled_right(result.bytes) and moves_in(result.bytes) == @setup
+
   @setup.map(move => if move == :twist { "T" } else { "R" }).join("")
+}
+
+// A link gives back the tangle that was shared, with the same fewest moves.
+pub proof fn word_reads_back(shared: Puzzle) {
+  claim if shared.word() returns word {
+    if Puzzle.read(word) returns read_back {
+      read_back is some(puzzle) and puzzle.start == shared.start and puzzle.par == shared.par
+    }
+  }
+}
+
+proof fn full_turns_change_nothing(setup: [Move], word: [u8]) {
+  claim tied(setup + moves_in(word.replace("RRRR", ""))) == tied(setup + moves_in(word))
+  decreases word.size
+
+  at = word.find_bytes("RRRR") else return
+  (head, rest) = (setup + moves_in(word[..at]), word[at + 4..])
+  full_turns_change_nothing(head, rest)
+  turn: [Move] = [:rotate, :rotate, :rotate, :rotate]
+  prove moves_in(word) == moves_in(word[..at]) + turn + moves_in(rest)
+  prove setup + moves_in(word) == head + turn + moves_in(rest)
+  prove setup + moves_in(word.replace("RRRR", "")) == head + moves_in(rest.replace("RRRR", ""))
+  tied_in_two_parts(head, moves_in(rest))
+  tied_in_two_parts(head, turn)
+  tied_in_two_parts(head + turn, moves_in(rest))
+  prove tied(head).after_all(turn) == tied(head) by { unfold tied(head).after_all(turn) 5 }
 }
 
 // A finish earns from one to three dumplings.
