@@ -2,7 +2,9 @@
 // rest.
 import math { pi }
 import ./fraction { Move }
+import ./knot { knot_of }
 import ./layout { Layout, corner_angle }
+import ./pins { goes_between, pins_for, pins_of }
 import ./point { Point }
 import ./settle { Errand, settle }
 import ./tangle { Crossing, Tangle }
@@ -16,6 +18,10 @@ const passing_angle = 0.03
 
 // `layout` has to be how `tangle` lies. The last frame is then how it lies after the move.
 pub fn film_of(move: Move, tangle: Tangle, layout: Layout) -> List<Layout> {
+  claim if pins_of(layout) == pins_for(tangle.crossings) {
+    goes_between(result, pins_of(layout), pins_for(knot_of(tangle).after(move).crossings))
+  }
+
   match move {
     :rotate =>
       List.filled_by(rotating_frames + 1, i => rotating(layout, F64(i) / F64(rotating_frames)))
@@ -34,21 +40,34 @@ fn rotating(layout: Layout, progress: F64) -> Layout {
 fn eased(progress: F64) -> F64 { (1.0 - (progress.clamp(0.0, 1.0) * pi).cos()) / 2.0 }
 
 export fn twisting(start: Layout, crossing: Crossing, number: Int) -> List<Layout> {
+  spec before = pins_of(start)
+  spec after = before.crossed(crossing, number)
+  claim goes_between(result, before, after)
+
   var frames: List<Layout> = [Layout { ..start, vaulting: crossing.over }]
   for i in 1..=approaching_frames {
+    invariant goes_between(frames, before, before) and frames.size == i
+
     share = (F64(i) / F64(approaching_frames) * pi / 2.0).cos()
     add_frame(edit frames, errands(crossing, max(corner_angle * share, passing_angle)))
   }
 
   arrive(edit frames, errands(crossing, passing_angle))
+  prove goes_between(frames, before, before) and frames.size > 1
   frames[frames.size - 1].cross(crossing, number)
   for i in 1..=approaching_frames {
+    invariant goes_between(frames, before, after)
+
     share = (F64(i) / F64(approaching_frames) * pi / 2.0).sin()
     add_frame(edit frames, errands(crossing, -corner_angle * share))
   }
 
   arrive(edit frames, errands(crossing, -corner_angle))
-  for _ in 0..settling_frames { add_frame(edit frames, []) }
+  for _ in 0..settling_frames {
+    invariant goes_between(frames, before, after)
+
+    add_frame(edit frames, [])
+  }
 
   frames
 }
@@ -63,6 +82,9 @@ fn errands(crossing: Crossing, angle: F64) -> List<Errand> {
 
 // A cart can fall behind while rope gets out of its way, so this waits for it.
 fn arrive(edit frames: List<Layout>, errands: [Errand]) {
+  proved require not frames.is_empty()
+  claim goes_on(frames, old frames)
+
   for _ in 0..200 {
     if have_arrived(frames[frames.size - 1], errands) { return }
     add_frame(edit frames, errands)
@@ -77,7 +99,15 @@ fn have_arrived(layout: Layout, errands: [Errand]) -> Bool {
     and layout.ropes.all(rope => rope[1..rope.size - 1].all(bead => bead.at.length() < 0.99))
 }
 
+// Whether the only change is that frames were added, which are pinned as the last one was.
+spec fn goes_on(frames: [Layout], earlier: [Layout]) -> Bool {
+  0 < earlier.size <= frames.size
+    and every i, frame in frames { pins_of(frame) == pins_of(earlier[min(i, earlier.size - 1)]) }
+}
+
 fn add_frame(edit frames: List<Layout>, errands: [Errand]) {
+  claim goes_on(frames, old frames) and frames.size == old frames.size + 1
+
   var layout = copy frames[frames.size - 1]
   settle(edit layout, errands)
   frames.push(layout)

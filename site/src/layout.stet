@@ -1,6 +1,7 @@
 // Where the ropes lie on the ground. Each is a string of beads, and the carts at their ends stand
 // on a circle of radius 1.
 import math { pi }
+import ./pins { pins_for, pins_of }
 import ./point { Point }
 import ./tangle { Cart, Crossing, Line }
 
@@ -24,6 +25,8 @@ pub const fewest_beads = 12
 
 // Two straight ropes, as in a new Tangle.
 pub fn Layout.new() -> Layout {
+  claim pins_of(result) == pins_for([])
+
   corner = Point.at_angle(corner_angle)
   ropes = [-corner.y, corner.y].map(y => List.filled_by(fewest_beads, i => Bead {
     at: Point { x: corner.x * (2.0 * F64(i) / F64(fewest_beads - 1) - 1.0), y },
@@ -58,6 +61,8 @@ pub fn Layout.place_of(self, cart: Cart) -> Point {
 // Takes two carts past each other. They have to be side by side, at the far right of the square,
 // where there's no other rope to cross by accident.
 pub fn Layout.cross(edit self, crossing: Crossing, number: Int) {
+  claim pins_of(self) == pins_of(old self).crossed(crossing, number)
+
   (lower, upper) = (@place_of(crossing.over), @place_of(crossing.under))
   middle = lower.toward(upper, 0.5) + Point { x: lower.distance_to(upper) / 3.0 }
   @pay_out(crossing.over, Bead { at: middle, pass: Pass { crossing: number, is_over: true } })
@@ -67,12 +72,20 @@ pub fn Layout.cross(edit self, crossing: Crossing, number: Int) {
 }
 
 fn Layout.pay_out(edit self, cart: Cart, bead: Bead) {
+  claim if bead.pass is some(pass) {
+    pins_of(self) == pins_of(old self).passed(cart, pass)
+  } else {
+    pins_of(self) == pins_of(old self)
+  }
+
   edit rope = @ropes[Int(cart.line)]
   if cart.is_at_head { rope.insert(0, bead) } else { rope.push(bead) }
 }
 
 // Turns each bead about the middle, by an angle that may depend on how far out it is.
 pub fn Layout.turned(self, angle_at: fn(F64) -> F64) -> Layout {
+  claim pins_of(result) == pins_of(self)
+
   var turned = copy self
   for edit rope in turned.ropes {
     for edit bead in rope { bead.at = bead.at.turned(angle_at(bead.at.length())) }

@@ -3,6 +3,7 @@
 // However the forces push, no crossing is made or lost. The ropes are pinned together where they
 // cross, and in one step a bead moves less than half of the way to any rope that's near it.
 import ./layout { Bead, Layout, fewest_beads }
+import ./pins { passes_on, pins_of }
 import ./point { Point }
 import ./tangle { Cart }
 
@@ -45,6 +46,8 @@ type Neighbor { node: Int, from: Int, to: Int, range: F64 }
 
 // Moves the ropes on by one frame of an animation.
 pub fn settle(edit layout: Layout, errands: [Errand]) {
+  claim pins_of(layout) == pins_of(old layout)
+
   layout.gap += (layout.fitting_gap() - layout.gap) * 0.1
   var mesh = Mesh.of(layout)
   neighbors = mesh.neighbors()
@@ -183,9 +186,13 @@ fn Mesh.keep_apart(self, neighbor: Neighbor, edit pushes: [Point], edit room: [F
 
 // Adds beads where the rope has stretched, and drops some where it has bunched up.
 fn respaced(rope: [Bead], spacing: F64, room: [F64]) -> List<Bead> {
+  claim passes_on(result) == passes_on(rope)
+
   var beads: List<Bead> = [rope[0]]
   var has_dropped = false
   for i in 1..rope.size {
+    invariant passes_on(beads) == passes_on(rope[..i])
+
     has_dropped = not has_dropped and is_spare(rope, i, spacing, room[i])
     if has_dropped { continue }
     previous = beads[beads.size - 1].at
