@@ -3,6 +3,7 @@ import random
 import ./fraction { Move }
 import ./menu { Dish }
 import ./puzzle { Puzzle }
+import ./tangle { Tangle }
 
 // A special is a puzzle that's not on the menu, and has a link of its own. In the workshop there's
 // no puzzle, and the player starts from two separate lines.
@@ -14,6 +15,11 @@ pub fn Order.puzzle(self) -> Puzzle? {
     :special(puzzle) => puzzle
     :workshop => none
   }
+}
+
+// A puzzle is over once its lines are free, but the workshop never is.
+pub fn Order.allows(self, move: Move, tangle: Tangle) -> Bool {
+  tangle.allows(move) and (self == :workshop or not tangle.is_free())
 }
 
 // Tries random moves until they tie something that's about as hard as the middle of the menu.

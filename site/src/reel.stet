@@ -1,7 +1,9 @@
 // The drawing's side of a game. Moves are made at once, and their films wait here to be shown.
 import ./film { film_of }
 import ./fraction { Move }
+import ./knot { knot_of, tied }
 import ./layout { Layout }
+import ./pins { Pins, goes_between, pins_for, pins_of }
 import ./tangle { Tangle }
 
 const frames_per_second = 60.0
@@ -10,6 +12,8 @@ const frames_per_second = 60.0
 const longest_wait = 64.0
 
 pub type Reel {
+  // These are the moves that have been played and not rewound.
+  pub readonly moves: ProofOnly<List<Move>> = proof_only([]),
   // This is how the ropes lie at rest, at first and then after each move.
   rests: List<Layout>,
   waiting: List<Layout> = [],
@@ -17,11 +21,32 @@ pub type Reel {
   position: F64 = 0.0,
   speed: F64 = 1.0,
 }
+  claim @rests.size == @moves.size + 1
+  claim every i, rest in @rests { pins_of(rest) == pins_after(@moves[..i]) }
+
+pub spec fn pins_after(moves: [Move]) -> Pins { pins_for(tied(moves).crossings) }
+
+// Whether `reel` waits to show all that `earlier` did, and then a film from its crossings to its
+// own.
+spec fn Reel.follows(self, earlier: Reel) -> Bool {
+  earlier.waiting.size < @waiting.size
+    and identical(@waiting[..earlier.waiting.size], earlier.waiting)
+    and goes_between(
+      @waiting[earlier.waiting.size..],
+      pins_after(earlier.moves),
+      pins_after(@moves),
+    )
+}
 
 // The ropes as these moves leave two separate lines.
 pub fn Reel.new(moves: [Move]) -> Reel {
+  claim result.moves == moves and not result.is_playing()
+
   var reel = Reel { rests: [Layout()] }, tangle = Tangle()
-  for move in moves {
+  for i, move in moves {
+    invariant reel.moves == moves[..i] and knot_of(tangle) == tied(moves[..i])
+    invariant not reel.is_playing()
+
     reel.play(move, tangle)
     reel.skip_to_end()
     tangle.make(move)
@@ -32,7 +57,11 @@ pub fn Reel.new(moves: [Move]) -> Reel {
 
 // `before` is the tangle that the move is made on.
 pub fn Reel.play(edit self, move: Move, before: Tangle) {
+  proved require knot_of(before) == tied(@moves)
+  claim @moves == old @moves + [move] and @follows(old self)
+
   film = film_of(move, before, @rests[@rests.size - 1])
+  @moves = proof_only(@moves + [move])
   @rests.push(film[film.size - 1])
   @queue(film)
 }
@@ -40,6 +69,10 @@ pub fn Reel.play(edit self, move: Move, before: Tangle) {
 // Takes back the last move, by showing its film backward. `before` is the tangle that it was made
 // on.
 pub fn Reel.rewind(edit self, move: Move, before: Tangle) {
+  proved require @moves.last() == move and knot_of(before) == tied(@moves[..@moves.size - 1])
+  claim @moves + [move] == old @moves and @follows(old self)
+
+  @moves = proof_only(@moves[..@moves.size - 1])
   @rests.truncate(@rests.size - 1)
   @queue(film_of(move, before, @rests[@rests.size - 1]).reversed())
 }
@@ -52,6 +85,8 @@ fn Reel.queue(edit self, take film: List<Layout>) {
 pub fn Reel.is_playing(self) -> Bool { not @waiting.is_empty() }
 
 pub fn Reel.frame(self) -> read Layout {
+  claim if not @is_playing() { pins_of(result) == pins_after(@moves) }
+
   if @is_playing() { @waiting[@position.to_int_clamped()] } else { @rests[@rests.size - 1] }
 }
 

@@ -1,0 +1,91 @@
+// An order that's being played: the round that's counted, and the reel that's drawn. They can only
+// be changed together, here.
+import ./fraction { Move }
+import ./knot { knot_of, tied }
+import ./layout { Layout }
+import ./order { Order }
+import ./pins { pins_for, pins_of }
+import ./puzzle { Puzzle }
+import ./reel { Reel }
+import ./round { Round }
+import ./tangle { Tangle }
+
+pub type Play {
+  pub readonly order: Order,
+  pub readonly puzzle: Puzzle?,
+  pub readonly round: Round,
+  reel: Reel,
+}
+  claim @puzzle == @order.puzzle()
+  // The reel has played the setup and then the round's moves, and the round has what those tie.
+  claim @reel.moves == setup_of(@puzzle) + moves_of(@round)
+  claim knot_of(@round.tangle) == tied(@reel.moves)
+  claim every i, step in @round.steps {
+    knot_of(step.before) == tied(@reel.moves[..setup_of(@puzzle).size + i])
+  }
+
+spec fn setup_of(puzzle: Puzzle?) -> [Move] {
+  if puzzle is some(found) { found.setup } else { [] }
+}
+
+spec fn moves_of(round: Round) -> [Move] { round.steps.map(step => step.move) }
+
+pub fn Play.new(order: Order) -> Play {
+  claim result.order == order and result.round.steps.is_empty() and not result.is_moving()
+
+  puzzle = order.puzzle()
+  round = Round(puzzle?.start else Tangle())
+  reel = Reel(puzzle?.setup else [])
+  Play { order, puzzle, round, reel }
+}
+
+// Returns false if the move isn't allowed.
+pub fn Play.make(edit self, move: Move) -> Bool {
+  spec before = knot_of(old @round.tangle)
+  claim result
+    == (before.after(move).crossings.size <= 30 and (before.top != 0 or @order == :workshop))
+  claim @order == old @order
+  claim if result {
+    moves_of(@round) == moves_of(old @round) + [move]
+  } else {
+    identical(self, old self)
+  }
+
+  if not @order.allows(move, @round.tangle) { return false }
+  @reel.play(move, @round.tangle)
+  @round.make(move)
+  true
+}
+
+// Returns false if there's no move to take back.
+pub fn Play.undo(edit self) -> Bool {
+  claim result == not (old @round.steps).is_empty()
+  claim @order == old @order
+  claim if result {
+    @round.steps == (old @round.steps)[..old @round.steps.size - 1]
+  } else {
+    identical(self, old self)
+  }
+
+  step = @round.undo() else return false
+  @reel.rewind(step.move, step.before)
+  true
+}
+
+pub fn Play.is_moving(self) -> Bool { @reel.is_playing() }
+
+pub fn Play.frame(self) -> read Layout {
+  claim if not @is_moving() { pins_of(result) == pins_for(@round.tangle.crossings) }
+
+  @reel.frame()
+}
+
+pub fn Play.advance(edit self, seconds: F64) { @reel.advance(seconds) }
+pub fn Play.skip_to_end(edit self) { @reel.skip_to_end() }
+
+// The news waits until the drawing has caught up with the moves.
+pub fn Play.is_declared_free(self) -> Bool {
+  claim result == (tied(setup_of(@puzzle) + moves_of(@round)).top == 0 and not @is_moving())
+
+  @round.tangle.is_free() and not @is_moving()
+}
