@@ -6,6 +6,8 @@ import ./game
 import ./hint { Hint, HintButton }
 import ./keys
 import ./market { Lanterns }
+import ./play { Play }
+import ./tug
 import ./square { Square }
 import ./ticket { Ticket }
 import ./verdict { Verdict }
@@ -14,6 +16,14 @@ import ./workshop { Workshop }
 // Filming a twist or a pull takes hundreds of steps of physics, which Wasm does several times
 // faster.
 const config = site.Config { wasm: ["site/src/film", "site/src/pull"] }
+
+// Saving takes a Score, which only a dish at zero gives.
+claim never uses Storage.set except [game.save_score]
+
+// These functions' claims keep a pull to free lines, and nothing on the page goes around them.
+claim never uses tug.pull except [game.pull_tight]
+claim never uses Play.make except [game.make_and_show]
+claim never uses Play.undo except [game.undo]
 
 view Page() {
   <main class="dark" on.keydown={keys.press(event)}>
@@ -25,8 +35,8 @@ view Page() {
     <div class="stage"><Square/></div>
     <div class="side">
       <Ticket/>
-      if game.is_declared_free and game.puzzle is some(puzzle) {
-        <Verdict par={puzzle.par}/>
+      if game.win is some(win) and game.puzzle is some(puzzle) {
+        <Verdict win={win} par={puzzle.par}/>
       } else {
         <MoveButtons/>
       }

@@ -1,5 +1,6 @@
 // The hint's words: what each move would do to the fraction, and which one to make.
 import ./fraction { Fraction, Move }
+import ./knot { knot_of }
 import ./puzzle { has_rope_to_finish }
 import ./solver { shortest_way }
 import ./tangle { Tangle }
@@ -14,12 +15,16 @@ pub fn sum_for(move: Move, fraction: Fraction) -> Text {
   }
 }
 
+const free_advice = "It's zero, so the lines are free."
+const undo_advice = "Undo. The shortest way from here needs more rope than is left."
+
 pub fn advice_for(tangle: Tangle) -> Text {
+  claim (result == free_advice) == (tangle.fraction.top == 0)
+  claim (result == undo_advice) == not knot_of(tangle).can_be_freed()
+
   way = shortest_way(tangle.fraction)
-  move = way.first() else return "It's zero, so the lines are free."
-  if not has_rope_to_finish(tangle) {
-    return "Undo. The shortest way from here needs more rope than is left."
-  }
+  move = way.first() else return free_advice
+  if not has_rope_to_finish(tangle) { return undo_advice }
 
   reason = match move {
     :twist => "Twist, since adding 1 takes a negative number up toward zero."

@@ -3,10 +3,9 @@ import storage
 import ./curve { Curves }
 import ./fraction { Move }
 import ./link { linked_order, show_in_address }
-import ./menu { Dish }
 import ./motion { each_frame, wants_stillness }
 import ./order { Order, surprise }
-import ./play { Play }
+import ./play { Play, Score }
 import ./scores { Scores }
 import ./tug
 
@@ -22,7 +21,11 @@ pub live tangle = @round.tangle
 pub live frame = @play.frame()
 pub live curves = tug.curves else Curves.of(@frame)
 pub live is_moving = @play.is_moving()
-pub live is_declared_free = @play.is_declared_free()
+pub live win = @play.win()
+pub live is_declared_free = @win is not none
+
+// The only picture that isn't the moves' own is a pull, and that's only of free lines.
+tested claim tug.curves is none or (@tangle.fraction.top == 0 and not @is_moving)
 
 // The workshop is generous.
 pub live dumplings = @puzzle?.dumplings_for(@round.steps.size) else 3
@@ -40,6 +43,8 @@ pub fn serve_surprise() { serve(:special(surprise(Random.below(1_000_000_000))))
 pub fn start_over() { begin(@order) }
 
 fn begin(order: Order) {
+  claim tug.forget called
+
   @play = Play(order)
   tug.forget()
 }
@@ -47,14 +52,22 @@ fn begin(order: Order) {
 pub fn can_make(move: Move) -> Bool { @order.allows(move, @tangle) }
 
 pub fn make(move: Move) {
-  if not @play.make(move) { return }
-  if @tangle.is_free() and @order is :dish(dish) { save_score(dish, @round.steps.size) }
-  show_change()
+  if make_and_show(move) and @play.score() is some(score) { save_score(score) }
 }
 
-fn save_score(dish: Dish, moves: Int) { @saved.change(scores => scores.record(dish, moves)) }
+fn make_and_show(move: Move) -> Bool {
+  claim after Play.make returned true { tug.forget called }
+
+  if not @play.make(move) { return false }
+  show_change()
+  true
+}
+
+fn save_score(score: Score) { @saved.change(scores => scores.record(score)) }
 
 pub fn undo() {
+  claim after Play.undo returned true { tug.forget called }
+
   if @play.undo() { show_change() }
 }
 
@@ -64,7 +77,9 @@ fn show_change() {
 }
 
 pub fn pull_tight() {
-  if @is_declared_free { tug.pull(Curves.of(@frame)) }
+  claim before tug.pull(_) { last Play.win returned some(_) }
+
+  if @play.win() is not none { tug.pull(Curves.of(@frame)) }
 }
 
 task show_films {

@@ -1,15 +1,27 @@
 // What the player has been asked to do.
 import random
 import ./fraction { Move }
+import ./knot { Knot, knot_of, tied }
 import ./menu { Dish }
-import ./puzzle { Puzzle }
+import ./puzzle { Puzzle, moves_in }
 import ./tangle { Tangle }
 
 // A special is a puzzle that's not on the menu, and has a link of its own. In the workshop there's
 // no puzzle, and the player starts from two separate lines.
 pub type Order = dish(Dish) | special(Puzzle) | workshop
 
+pub spec fn start_of(order: Order) -> Knot {
+  match order {
+    :dish(dish) => tied(moves_in(dish.word.bytes))
+    :special(puzzle) => knot_of(puzzle.start)
+    :workshop => tied([])
+  }
+}
+
 pub fn Order.puzzle(self) -> Puzzle? {
+  claim (result is none) == (self == :workshop)
+  claim if result is some(puzzle) { knot_of(puzzle.start) == start_of(self) }
+
   match self {
     :dish(dish) => dish.puzzle()
     :special(puzzle) => puzzle

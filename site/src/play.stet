@@ -1,9 +1,10 @@
 // An order that's being played: the round that's counted, and the reel that's drawn. They can only
 // be changed together, here.
 import ./fraction { Move }
-import ./knot { knot_of, tied }
+import ./knot { knot_of, tied, tied_in_two_parts }
 import ./layout { Layout }
-import ./order { Order }
+import ./menu { Dish }
+import ./order { Order, start_of }
 import ./pins { pins_for, pins_of }
 import ./puzzle { Puzzle }
 import ./reel { Reel }
@@ -16,7 +17,8 @@ pub type Play {
   pub readonly round: Round,
   reel: Reel,
 }
-  claim @puzzle == @order.puzzle()
+  // The puzzle is the one that was ordered.
+  claim (@puzzle is none) == (@order == :workshop) and tied(setup_of(@puzzle)) == start_of(@order)
   // The reel has played the setup and then the round's moves, and the round has what those tie.
   claim @reel.moves == setup_of(@puzzle) + moves_of(@round)
   claim knot_of(@round.tangle) == tied(@reel.moves)
@@ -83,9 +85,33 @@ pub fn Play.frame(self) -> read Layout {
 pub fn Play.advance(edit self, seconds: F64) { @reel.advance(seconds) }
 pub fn Play.skip_to_end(edit self) { @reel.skip_to_end() }
 
-// The news waits until the drawing has caught up with the moves.
-pub fn Play.is_declared_free(self) -> Bool {
-  claim result == (tied(setup_of(@puzzle) + moves_of(@round)).top == 0 and not @is_moving())
+// A dish that has been freed, and the moves that it took. Only `Play.score` makes one, and nothing
+// else can be recorded.
+pub type Score { pub readonly dish: Dish, pub readonly moves: Int }
 
-  @round.tangle.is_free() and not @is_moving()
+pub fn Play.score(self) -> Score? {
+  claim (result is not none) == (@order is :dish(_) and @round.tangle.fraction.top == 0)
+  claim if result is some(score) {
+    @order == :dish(score.dish) and score.moves == @round.steps.size
+  }
+
+  // Nobody beats the fewest possible.
+  claim if result is some(score) { @puzzle is some(puzzle) and score.moves >= puzzle.par }
+
+  proof tied_in_two_parts(setup_of(@puzzle), moves_of(@round))
+  :dish(dish) = @order else return none
+  if @round.tangle.is_free() { Score { dish, moves: @round.steps.size } } else { none }
+}
+
+// The news that the lines are free. Only `Play.win` makes one, and the verdict can't be drawn
+// without it.
+pub type Win { pub readonly moves: Int }
+
+// The news waits until the drawing has caught up with the moves.
+pub fn Play.win(self) -> Win? {
+  spec is_zero = tied(setup_of(@puzzle) + moves_of(@round)).top == 0
+  claim (result is not none) == (is_zero and not @is_moving())
+  claim if result is some(win) { win.moves == @round.steps.size }
+
+  if @round.tangle.is_free() and not @is_moving() { Win { moves: @round.steps.size } } else { none }
 }

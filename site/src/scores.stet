@@ -1,6 +1,7 @@
 // What's remembered from one visit to the next.
 import json { Json }
 import ./menu { Dish }
+import ./play { Score }
 
 // This is the fewest moves that each dish has been freed in, by the dish's name.
 pub data Scores { fewest_moves: Map<Text, Int> = Map() }
@@ -8,7 +9,9 @@ Scores is Json
 
 pub fn Scores.best(self, dish: Dish) -> Int? { @fewest_moves.get(dish.name) }
 
-pub fn Scores.record(edit self, dish: Dish, moves: Int) {
+pub fn Scores.record(edit self, score: Score) {
+  spec dish = score.dish
+  spec moves = score.moves
   claim @best(dish) == min(moves, (old self).best(dish) else moves)
 
   // No score is ever lost or made worse.
@@ -20,7 +23,7 @@ pub fn Scores.record(edit self, dish: Dish, moves: Int) {
     name == dish.name or (old @fewest_moves).get(name) == best
   }
 
-  @fewest_moves[dish.name] = min(moves, @best(dish) else moves)
+  @fewest_moves[score.dish.name] = min(score.moves, @best(score.dish) else score.moves)
 }
 
 pub fn Scores.dumplings(self, dish: Dish) -> Int {

@@ -31,6 +31,8 @@ pub fn let_go() {
 
 // The film is of one tangle, so it's thrown away whenever that changes.
 pub fn forget() {
+  claim @curves is none and not @is_pulling
+
   @film = []
   @position = 0.0
   @is_pulling = false

@@ -1,18 +1,17 @@
 // What a player is told once the fraction is zero.
 import ./dumplings { Dumplings }
 import ./game
+import ./play { Win }
 import ./tug
 
-pub view Verdict(par: Int) {
-  live moves = game.round.steps.size
-
+pub view Verdict(win: Win, par: Int) {
   <section class="verdict" aria-label="Result">
     <header>
       <h2>"The lines are free!"</h2>
       <Dumplings earned={game.dumplings}/>
     </header>
     <p role="status">
-      <span>{comment_on(@moves, par)}</span>
+      <span>{comment_on(win.moves, par)}</span>
       " "
       <span class="ropes-now">{about_the_ropes()}</span>
     </p>
