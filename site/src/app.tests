@@ -1,6 +1,8 @@
 import random
 import test_tabs { css, open_tab, role, wait }
-import ./helpers { choose, corners, figures, play, says_free, shows }
+import ./helpers { choose, corners, figures, painted_on, play, says_free, shows }
+import ./reader { read_weave }
+import ./weave { Story }
 
 with test_tabs
 
@@ -11,6 +13,29 @@ test "the drawing has the crossings that the moves made" {
   expect shows(tab, 6, 3, 1) and figures(tab) == ["3", "1", "6"]
   play(tab, "RTRT")
   expect shows(tab, 8, -1, 2) and figures(tab) == ["7", "1", "8"]
+}
+
+test "the page paints the right rope on top all through moves and Undos that pile up" {
+  set_time_limit(120s)
+  tab = open_tab("/?tangle=TTRT")
+  tab.set_frame_rate(20)
+  var story = Story([:twist, :twist, :rotate, :twist])
+  for button in ["Twist", "Undo", "Rotate", "Twist", "Twist", "Undo", "Undo", "Undo", "Twist"] {
+    tab.click(button)
+    match button {
+      "Twist" => story.make(:twist)
+      "Rotate" => story.make(:rotate)
+      else => expect story.undo()
+    }
+
+    for _ in 0..8 {
+      wait(100ms)
+      expect story.goes_on_to(read_weave(painted_on(tab)))
+    }
+  }
+
+  wait(1s)
+  expect read_weave(painted_on(tab)) == story.ending()
 }
 
 test "a twist swaps the carts on the right, and a rotation sends them all clockwise" {
@@ -27,6 +52,17 @@ test "the lower cart is the one that's seen to go over" {
   tab.click("Twist")
   wait(300ms)
   expect tab.texts(css(".cart:last-child text")) == ["wonton"]
+}
+
+test "the cart that went over comes back over, when its twist is undone" {
+  tab = open_tab("/?tangle=T")
+  play(tab, "TT")
+  for cart in ["tea", "bao"] {
+    tab.click("Undo")
+    wait(700ms)
+    expect tab.texts(css(".cart:last-child text")) == [cart]
+    wait(1s)
+  }
 }
 
 test "the lines are declared free at zero, with all their crossings still drawn" {

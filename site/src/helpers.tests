@@ -11,14 +11,16 @@ pub fn play(tab: BrowserTab, moves: Str) {
 }
 
 // Works out the tangle from nothing but the paths on the page, in the order that they're painted.
-pub fn drawing(tab: BrowserTab) -> Reading {
-  read_picture(List.filled_by(tab.count(css(".ropes > g")), i => {
+pub fn drawing(tab: BrowserTab) -> Reading { read_picture(painted_on(tab)) }
+
+pub fn painted_on(tab: BrowserTab) -> List<Painted> {
+  List.filled_by(tab.count(css(".ropes > g")), i => {
     coat = ".ropes > g:nth-child({i + 1})"
     Painted {
       rope: tab.count(css("{coat}.jade")),
       path: tab.attribute(css("{coat} > .edge"), "d") else panic("a rope has no path"),
     }
-  }))
+  })
 }
 
 pub fn shows(tab: BrowserTab, crossings: Int, top: Int, bottom: Int) -> Bool {

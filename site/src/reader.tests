@@ -15,8 +15,35 @@ pub fn Reading.has_fraction(self, top: Int, bottom: Int) -> Bool {
 // A straight piece of rope. One with a higher `order` was painted later, and so is on top.
 data Piece { from: Point, to: Point, order: Int }
 
-// A place along the ropes, as a piece's index plus how far along that piece it is.
+// `over` and `under` are places along the ropes, as a piece's index plus how far along it they are.
 data Meeting { over: F64, under: F64 }
+
+// What's met on a walk along the first rope and then the second, each from its head. Crossings are
+// numbered as they're first met, so "+0 -1 | -0 +1" is over one and under the next, and then back.
+pub fn read_weave(paths: [Painted]) -> Text {
+  first = pieces_of(0, paths)
+  var passes = List<(F64, Int, Bool)>()
+  for number, meeting in meetings_of(first + pieces_of(1, paths)) {
+    passes.push((meeting.over, number, true))
+    passes.push((meeting.under, number, false))
+  }
+
+  passes.sort_by(pass => pass.0)
+  on_first = passes.count(pass => pass.0 < F64(first.size))
+  weave_of(passes.map(pass => (pass.1, pass.2)), on_first)
+}
+
+// Each pass is a crossing's name, and whether the rope is on top there.
+pub fn weave_of(passes: [(Int, Bool)], on_first: Int) -> Text {
+  var numbers = Map<Int, Int>(), words = List<Text>()
+  for (crossing, is_over) in passes {
+    next = numbers.size
+    words.push("{if is_over { "+" } else { "-" }}{numbers.get_or_insert(crossing, next)}")
+  }
+
+  words.insert(on_first, "|")
+  words.join(" ")
+}
 
 pub fn read_picture(paths: [Painted]) -> Reading {
   first = pieces_of(0, paths)
@@ -98,9 +125,15 @@ pub fn point_from(text: Str) -> Point {
 
 fn meetings_of(pieces: [Piece]) -> List<Meeting> {
   var meetings = List<Meeting>()
-  for i, a in pieces {
-    for j, b in pieces[..max(i - 1, 0)] {
-      if (a.from.x - b.from.x).abs() > 40.0 { continue }
+  from_the_left = List
+    .filled_by(pieces.size, i => (min(pieces[i].from.x, pieces[i].to.x), i))
+    .sorted_by(((left, _)) => left)
+  for rank, (_, i) in from_the_left {
+    a = pieces[i]
+    for (left, j) in from_the_left[rank + 1..] {
+      if left > max(a.from.x, a.to.x) + 0.01 { break }
+      if (i - j).abs() < 2 { continue }
+      b = pieces[j]
       along_a = share_where_cut(a, b) else continue
       along_b = share_where_cut(b, a) else continue
       if a.order == b.order { panic("neither rope is on top") }
@@ -156,4 +189,5 @@ test "the reader tells a twist from its mirror image" {
   expect read_picture([falling, rising]).has_fraction(1, 1)
   expect read_picture([rising, falling]).has_fraction(-1, 1)
   expect not read_picture([rising, falling]).has_fraction(1, 1)
+  expect read_weave([falling, rising]) == "+0 | -0" and read_weave([rising, falling]) == "-0 | +0"
 }
