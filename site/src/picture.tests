@@ -1,9 +1,11 @@
 // Reads the painted picture while moves and Undos are being shown, and not just at rest.
+import ./crowd { crowd_along, customer_radius }
 import ./curve { Curves }
 import ./fraction { Move }
 import ./paint { coats_of }
 import ./play { Play }
-import ./reader { Painted, read_weave }
+import ./reader { Painted, read_crossing_places, read_weave }
+import ./tangle { Cart }
 import ./weave { Story, weave_after }
 
 fn paths_of(curves: Curves) -> List<Painted> {
@@ -18,6 +20,21 @@ fn at_rest_after(moves: [Move]) -> Play {
   }
 
   play
+}
+
+// The crossings that are under a hand, and those that are under a cart at its largest. These sizes
+// are the views', and square.tests checks the real ones on the page.
+fn hidden_in(curves: Curves) -> (Int, Int) {
+  places = read_crossing_places(paths_of(curves))
+  hands = crowd_along(curves).map(customer => customer.hand)
+  hand_radius = 0.19 * customer_radius(curves)
+  by_hands = places.count(place => hands.any(hand => hand.distance_to(place) <= hand_radius))
+  by_carts = places.count(place => Cart.all.any(cart => {
+    away = place - curves.end_at(cart) * 1.07
+    away.x.abs() < 1.2 * 66.0 and away.y.abs() < 1.2 * 77.0
+  }))
+
+  (by_hands, by_carts)
 }
 
 // Returns the weaves that are painted until the ropes come to rest, without repeats.
@@ -51,6 +68,36 @@ test "it's still on top in every frame of the most crowded pictures" {
   moves = List.filled(30 / pattern.count(move => move == :twist), pattern).flat_map(part => part)
   last_twist = moves.find_last_where(move => move == :twist) else panic("there's no twist")
   check_move_and_undo(moves[..last_twist], :twist)
+}
+
+fn check_nothing_is_hidden(setup: [Move], move: Move) {
+  var play = at_rest_after(setup), frames_hidden = 0
+  old_crossings = play.round.tangle.crossings.size
+  expect play.make(move)
+  while play.is_moving() {
+    (by_hands, by_carts) = hidden_in(Curves.of(play.frame()))
+
+    // A twist's crossing is made under the two carts, and comes out as they part.
+    expect by_hands == 0 and by_carts <= play.frame().crossing_count() - old_crossings
+    frames_hidden += by_carts
+    play.advance(1.0 / 60.0)
+  }
+
+  expect frames_hidden <= 6 and hidden_in(Curves.of(play.frame())) == (0, 0)
+}
+
+test "no hand hides a crossing, and a cart hides only the one that it's making" (setup: [Move; 9]) {
+  set_time_limit(120s)
+  check_nothing_is_hidden(setup, each(Move.twist, Move.rotate))
+}
+
+test "nor do they in the pictures where a search found them to come closest" {
+  set_time_limit(120s)
+  word =
+    each("TTTTTRRTRTTT", "RTTRRTTTRTRTTTTRRTRRT", "TTTTTTTTRTTTTTTTTTTTTTRRTTT", "T".repeat(30))
+  moves = word.bytes.map(letter => if letter == 'T' { Move.twist } else { Move.rotate })
+  check_nothing_is_hidden(moves[..moves.size - 1], :twist)
+  check_nothing_is_hidden(moves, :rotate)
 }
 
 type Press = twist | rotate | undo

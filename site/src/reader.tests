@@ -16,7 +16,7 @@ pub fn Reading.has_fraction(self, top: Int, bottom: Int) -> Bool {
 data Piece { from: Point, to: Point, order: Int }
 
 // `over` and `under` are places along the ropes, as a piece's index plus how far along it they are.
-data Meeting { over: F64, under: F64 }
+data Meeting { over: F64, under: F64, at: Point }
 
 // What's met on a walk along the first rope and then the second, each from its head. Crossings are
 // numbered as they're first met, so "+0 -1 | -0 +1" is over one and under the next, and then back.
@@ -43,6 +43,10 @@ pub fn weave_of(passes: [(Int, Bool)], on_first: Int) -> Text {
 
   words.insert(on_first, "|")
   words.join(" ")
+}
+
+pub fn read_crossing_places(paths: [Painted]) -> List<Point> {
+  meetings_of(pieces_of(0, paths) + pieces_of(1, paths)).map(meeting => meeting.at)
 }
 
 pub fn read_picture(paths: [Painted]) -> Reading {
@@ -138,11 +142,12 @@ fn meetings_of(pieces: [Piece]) -> List<Meeting> {
       along_b = share_where_cut(b, a) else continue
       if a.order == b.order { panic("neither rope is on top") }
       (on_a, on_b) = (F64(i) + along_a, F64(j) + along_b)
+      at = a.from.toward(a.to, along_a)
       meetings.push(
         if a.order > b.order {
-          Meeting { over: on_a, under: on_b }
+          Meeting { over: on_a, under: on_b, at }
         } else {
-          Meeting { over: on_b, under: on_a }
+          Meeting { over: on_b, under: on_a, at }
         }
       )
     }
