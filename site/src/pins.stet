@@ -46,3 +46,10 @@ pub spec fn goes_between(frames: [Layout], before: Pins, after: Pins) -> Bool {
     and pins_of(frames[frames.size - 1]) == after
     and every frame in frames { pins_of(frame) == before or pins_of(frame) == after }
 }
+
+pub proof fn same_passes(rope: [Bead], other: [Bead]) {
+  require rope.size == other.size and every i, bead in rope { bead.pass == other[i].pass }
+  claim passes_on(rope) == passes_on(other)
+
+  if rope.size > 0 { same_passes(rope[..rope.size - 1], other[..other.size - 1]) }
+}

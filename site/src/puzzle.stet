@@ -95,7 +95,12 @@ pub fn Puzzle.read(word: Str) -> Puzzle? {
 pub fn Puzzle.word(self) -> Text {
   claim is_spelled_right(result.bytes) and moves_in(result.bytes) == @setup
 
-  @setup.map(move => if move == :twist { "T" } else { "R" }).join("")
+  var word = ""
+  for move in @setup {
+    word.push(if move == :twist { 'T' } else { 'R' })
+  }
+
+  word
 }
 
 // A link gives back the tangle that was shared, with the same fewest moves.

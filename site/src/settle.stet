@@ -3,7 +3,7 @@
 // However the forces push, no crossing is made or lost. The ropes are pinned together where they
 // cross, and in one step a bead moves less than half of the way to any rope that's near it.
 import ./layout { Bead, Layout, fewest_beads }
-import ./pins { passes_on, pins_of }
+import ./pins { passes_on, pins_of, same_passes }
 import ./point { Point }
 import ./tangle { Cart }
 
@@ -56,12 +56,24 @@ pub fn settle(edit layout: Layout, errands: [Errand]) {
 
   spacing = layout.spacing()
   for line, edit rope in layout.ropes {
+    // The prover doesn't always find these invariants by itself.
+    invariant layout.ropes.size == (old layout.ropes).size
+    invariant every j, other in layout.ropes {
+      passes_on(other) == passes_on((old layout.ropes)[j])
+    }
+
     strand = mesh.strands[line]
+    spec unmoved = rope
     for i, edit bead in rope {
+      // Moving a bead leaves it pinned as it was.
+      invariant rope.size == unmoved.size
+        and every j, other in rope { other.pass == unmoved[j].pass }
+
       bead.at = mesh.nodes[strand[i]]
       bead.velocity = mesh.velocities[strand[i]]
     }
 
+    proof same_passes(rope, unmoved)
     rope = respaced(rope, spacing, strand.map(node => room[node]))
   }
 }
