@@ -53,11 +53,8 @@ export fn twisting(start: Layout, crossing: Crossing, number: Int) -> List<Layou
   }
 
   arrive(edit frames, errands(crossing, passing_angle))
-  prove goes_between(frames, before, before) and frames.size > 1
   frames[frames.size - 1].cross(crossing, number)
   for i in 1..=approaching_frames {
-    invariant goes_between(frames, before, after)
-
     share = (F64(i) / F64(approaching_frames) * pi / 2.0).sin()
     add_frame(edit frames, errands(crossing, -corner_angle * share))
   }

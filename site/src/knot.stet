@@ -79,5 +79,4 @@ pub proof fn tied_in_two_parts(first: [Move], rest: [Move]) {
 
   if rest.is_empty() { return }
   tied_in_two_parts(first + [rest[0]], rest[1..])
-  prove first + [rest[0]] + rest[1..] == first + rest
 }

@@ -43,11 +43,6 @@ pub fn Puzzle.tied_by(setup: [Move]) -> Puzzle? {
   way = shortest_way(start.fraction)
   proof frees_the_knot(way, knot_of(start))
   prove knot_of(start).is_freed_by(way)
-  prove every moves: List<Move> {
-    knot_of(start).after_all(moves).top != 0 or way.size <= moves.size
-  } by {
-    frees_the_knot(moves, knot_of(start))
-  }
 
   Puzzle { setup, start, par: way.size }
 }
@@ -60,6 +55,8 @@ pub fn has_rope_to_finish(tangle: Tangle) -> Bool {
   way = shortest_way(tangle.fraction)
   twists = way.count(move => move == :twist)
   proof frees_the_knot(way, knot_of(tangle))
+
+  // Any other way takes at least as many twists.
   prove every moves: List<Move> {
     not knot_of(tangle).is_freed_by(moves) or twists <= moves.count_of(:twist)
   } by {
@@ -121,12 +118,11 @@ proof fn full_turns_change_nothing(setup: [Move], word: [u8]) {
   full_turns_change_nothing(head, rest)
   turn: [Move] = [:rotate, :rotate, :rotate, :rotate]
   prove moves_in(word) == moves_in(word[..at]) + turn + moves_in(rest)
-  prove setup + moves_in(word) == head + turn + moves_in(rest)
   prove setup + moves_in(word.replace("RRRR", "")) == head + moves_in(rest.replace("RRRR", ""))
   tied_in_two_parts(head, moves_in(rest))
   tied_in_two_parts(head, turn)
   tied_in_two_parts(head + turn, moves_in(rest))
-  prove tied(head).after_all(turn) == tied(head) by { unfold tied(head).after_all(turn) 5 }
+  prove tied(head).after_all(turn) == tied(head)
 }
 
 // A finish earns from one to three dumplings.

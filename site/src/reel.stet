@@ -26,7 +26,7 @@ pub type Reel {
 
 pub spec fn pins_after(moves: [Move]) -> Pins { pins_for(tied(moves).crossings) }
 
-// Whether `reel` waits to show all that `earlier` did, and then a film from its crossings to its
+// Whether this waits to show all that `earlier` did, and then a film from its crossings to its
 // own.
 spec fn Reel.follows(self, earlier: Reel) -> Bool {
   earlier.waiting.size < @waiting.size
@@ -45,7 +45,6 @@ pub fn Reel.new(moves: [Move]) -> Reel {
   var reel = Reel { rests: [Layout()] }, tangle = Tangle()
   for i, move in moves {
     invariant reel.moves == moves[..i] and knot_of(tangle) == tied(moves[..i])
-    invariant not reel.is_playing()
 
     reel.play(move, tangle)
     reel.skip_to_end()

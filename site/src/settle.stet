@@ -56,8 +56,10 @@ pub fn settle(edit layout: Layout, errands: [Errand]) {
 
   spacing = layout.spacing()
   for line, edit rope in layout.ropes {
-    // The prover doesn't always find these invariants by itself.
+    // No rope is added or taken away.
     invariant layout.ropes.size == (old layout.ropes).size
+
+    // Each keeps its passes. The prover doesn't always find this by itself.
     invariant every j, other in layout.ropes {
       passes_on(other) == passes_on((old layout.ropes)[j])
     }

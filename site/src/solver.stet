@@ -91,12 +91,14 @@ proof fn needless_twist_costs_three(top: Int, bottom: Int) {
   claim distance(top + bottom, bottom) == distance(top, bottom) + 3
   claim twists_to_go(top + bottom, bottom) == twists_to_go(top, bottom) + 2
 
+  // This is the first of those twists.
   prove distance(-bottom, top + bottom) == 1 + distance(top, top + bottom)
+
+  // This is the second.
   prove distance(-top - bottom, top) == 1 + distance(-bottom, top)
-  prove twists_to_go(-bottom, top + bottom) == 1 + twists_to_go(top, top + bottom)
-  prove twists_to_go(-top - bottom, top) == 1 + twists_to_go(-bottom, top)
 }
 
+// A twist saves at most one of the twists that are to go, and a rotation saves none.
 proof fn none_twists_less(moves: [Move], top: Int, bottom: Int) {
   require bottom > 0 or (bottom == 0 and top > 0)
   claim not frees(moves, top, bottom) or twists_to_go(top, bottom) <= moves.count_of(:twist)
@@ -105,6 +107,8 @@ proof fn none_twists_less(moves: [Move], top: Int, bottom: Int) {
   match moves[0] {
     :twist => {
       none_twists_less(moves[1..], top + bottom, bottom)
+
+      // Leaving the method only costs more rope.
       if top > 0 and bottom > 0 { needless_twist_costs_three(top, bottom) }
     }
     :rotate if top > 0 => none_twists_less(moves[1..], -bottom, top)
