@@ -82,8 +82,17 @@ pub fn Play.frame(self) -> read Layout {
   @reel.frame()
 }
 
-pub fn Play.advance(edit self, seconds: F64) { @reel.advance(seconds) }
-pub fn Play.skip_to_end(edit self) { @reel.skip_to_end() }
+pub fn Play.advance(edit self, seconds: F64) {
+  claim @order == old @order and @round == old @round
+
+  @reel.advance(seconds)
+}
+
+pub fn Play.skip_to_end(edit self) {
+  claim @order == old @order and @round == old @round and not @is_moving()
+
+  @reel.skip_to_end()
+}
 
 // A dish that has been freed, and the moves that it took. Only `Play.score` makes one, and nothing
 // else can be recorded.
