@@ -44,6 +44,13 @@ pub fn Puzzle.tied_by(setup: [Move]) -> Puzzle? {
   proof frees_the_knot(way, knot_of(start))
   prove knot_of(start).is_freed_by(way)
 
+  // Moves that free the tangle take its fraction to zero, so they're no shorter than the solver's.
+  prove every moves: List<Move> {
+    knot_of(start).after_all(moves).top != 0 or way.size <= moves.size
+  } by {
+    frees_the_knot(moves, knot_of(start))
+  }
+
   Puzzle { setup, start, par: way.size }
 }
 
