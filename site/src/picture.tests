@@ -2,14 +2,21 @@
 import ./crowd { crowd_along, customer_radius }
 import ./curve { Curves }
 import ./fraction { Move }
+import ./menu { Dish }
 import ./paint { coats_of }
 import ./play { Play }
+import ./pull { pulled }
 import ./reader { Painted, read_crossing_places, read_weave }
+import ./solver { shortest_way }
 import ./tangle { Cart }
 import ./weave { Story, weave_after }
 
 fn paths_of(curves: Curves) -> List<Painted> {
   coats_of(curves).map(coat => Painted { rope: Int(coat.line), path: coat.edge })
+}
+
+fn moves_for(word: Str) -> List<Move> {
+  word.bytes.map(letter => if letter == 'T' { Move.twist } else { Move.rotate })
 }
 
 fn at_rest_after(moves: [Move]) -> Play {
@@ -95,9 +102,24 @@ test "nor do they in the pictures where a search found them to come closest" {
   set_time_limit(120s)
   word =
     each("TTTTTRRTRTTT", "RTTRRTTTRTRTTTTRRTRRT", "TTTTTTTTRTTTTTTTTTTTTTRRTTT", "T".repeat(30))
-  moves = word.bytes.map(letter => if letter == 'T' { Move.twist } else { Move.rotate })
+  moves = moves_for(word)
   check_nothing_is_hidden(moves[..moves.size - 1], :twist)
   check_nothing_is_hidden(moves, :rotate)
+}
+
+test "no hand comes to rest on a crossing of this crowded picture" {
+  set_time_limit(120s)
+  word = "RRRTRRTRTRRTTTRRRTTRRTRRRTTRRTRRTRRRTRRTRRTRRRTRTRTRTRRTTRRRTRRRTTRRRT"
+  expect hidden_in(Curves.of(at_rest_after(moves_for(word)).frame())) == (0, 0)
+}
+
+test "no hand or cart hides a crossing while a dish is pulled tight" {
+  set_time_limit(120s)
+  puzzle = each(Dish.shumai, Dish.momo, Dish.mandu, Dish.pierogi).puzzle()
+  play = at_rest_after(puzzle.setup + shortest_way(puzzle.start.fraction))
+  for frame in pulled(Curves.of(play.frame())) else panic("it snagged") {
+    expect hidden_in(frame) == (0, 0)
+  }
 }
 
 type Press = twist | rotate | undo
