@@ -1,5 +1,5 @@
-// Where the customers stand. They take even turns along each rope, wherever there's room beside it,
-// so none of them is ever in the way of a crossing.
+// Where the customers stand. They take even turns along each rope, wherever there's room beside it
+// and their hand would be clear of the crossings.
 import ./curve { Curves, Spot, smoothed }
 import ./point { Point }
 import ./tangle { Cart, Line }
@@ -27,9 +27,10 @@ pub fn crowd_along(curves: Curves) -> List<Customer> {
     pitch = max(middle / F64(most_each_way + 1), 4.0)
     reach = ((middle - 2.0) / pitch).to_int_clamped(0, most_each_way)
     for place in -reach..=reach {
-      choices = either_side(line, place, rope, middle + pitch * F64(place), 1.15 * radius)
-      if choices.first_where(choice => has_room(choice.at, curves, ropes, crowd))
-          is some(customer) {
+      position = middle + pitch * F64(place)
+      choices = either_side(line, place, rope, position, 1.15 * radius)
+      if choices.first_where(choice => has_room(choice.at, curves, ropes, crowd)) is some(customer)
+          and holds_one_rope(customer, position, ropes, curves.thickness) {
         crowd.push(customer)
       }
     }
@@ -59,4 +60,18 @@ fn has_room(at: Point, curves: Curves, ropes: [List<Spot>], crowd: [Customer]) -
   Cart.all.all(cart => at.distance_to(curves.end_at(cart)) > cart_room + radius)
     and crowd.all(other => at.distance_to(other.at) > 1.7 * radius)
     and ropes.all(rope => rope.all(spot => at.distance_to(spot.at) > 1.05 * radius))
+}
+
+// Where ropes cross at a shallow slant, there's room to stand right beside the crossing. So the
+// only rope that may be near a hand is the stretch that it holds, which is at `position` among the
+// spots.
+fn holds_one_rope(customer: Customer, position: F64, ropes: [List<Spot>], thickness: F64) -> Bool {
+  for line, rope in ropes {
+    for i, spot in rope {
+      is_held = line == Int(customer.line) and (F64(i) - position).abs() < 1.5
+      if not is_held and spot.at.distance_to(customer.hand) < thickness { return false }
+    }
+  }
+
+  true
 }
