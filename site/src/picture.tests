@@ -77,6 +77,17 @@ test "it's still on top in every frame of the most crowded pictures" {
   check_move_and_undo(moves[..last_twist], :twist)
 }
 
+test "a loop keeps its crossing, however much rope is wound around it" {
+  set_time_limit(120s)
+  moves = moves_for(
+    each(
+      "RRRTRRTRTRRTRTRRTRRRTRRRTRRTRRTRRRTRRRTRRTTRTRTRRTRRRTRRTRTRRRT",
+      "RTTRTRRTRTRRTRTRRTRTRTRTRTRRRTRRRTTRRTRTRRTRRRTTTRTRRTRRRTRTRRRTTRRRT",
+    )
+  )
+  expect read_weave(paths_of(Curves.of(at_rest_after(moves).frame()))) == weave_after(moves)
+}
+
 fn check_nothing_is_hidden(setup: [Move], move: Move) {
   var play = at_rest_after(setup), frames_hidden = 0
   old_crossings = play.round.tangle.crossings.size
