@@ -1,4 +1,5 @@
 // Reads the painted picture while moves and Undos are being shown, and not just at rest.
+import random
 import ./crowd { crowd_along, customer_radius }
 import ./curve { Curves }
 import ./fraction { Move }
@@ -6,7 +7,7 @@ import ./menu { Dish }
 import ./paint { coats_of }
 import ./play { Play }
 import ./pull { pulled }
-import ./reader { Painted, read_crossing_places, read_weave }
+import ./reader { Painted, count_blurred_crossings, read_crossing_places, read_weave }
 import ./solver { shortest_way }
 import ./tangle { Cart }
 import ./weave { Story, weave_after }
@@ -86,6 +87,31 @@ test "a loop keeps its crossing, however much rope is wound around it" {
     )
   )
   expect read_weave(paths_of(Curves.of(at_rest_after(moves).frame()))) == weave_after(moves)
+}
+
+// A crossing shrinks to a blob long before it's lost, so this notices far sooner than a weave does.
+fn check_crossings_stay_clear(moves: [Move]) {
+  var play = Play(:workshop)
+  for i, move in moves {
+    expect play.make(move)
+    play.skip_to_end()
+    if move == :rotate { continue }
+    curves = Curves.of(play.frame())
+    paths = paths_of(curves)
+    expect count_blurred_crossings(paths, 1.7 * curves.thickness) == 0
+    expect read_weave(paths) == weave_after(moves[..i + 1])
+  }
+}
+
+test "every crossing stays clear to see, until the ropes run out" (seed: Int) {
+  set_time_limit(120s)
+  var rng = random.new(seed)
+
+  // A twist of upright lines makes a loop, and a twist of level ones doesn't.
+  var moves = moves_for(each("RT", "T"))
+  for _ in 1..30 { moves.append(moves_for("R".repeat(rng.below(4)) + "T")) }
+
+  check_crossings_stay_clear(moves)
 }
 
 fn check_nothing_is_hidden(setup: [Move], move: Move) {

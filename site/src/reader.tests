@@ -1,5 +1,6 @@
 // Reads a tangle from its painted paths, as someone would who had only the picture to go by. It
 // shares no code with the page but Point.
+import math { pi }
 import ./point { Point }
 
 // A path of one rope, which is 0 or 1.
@@ -47,6 +48,35 @@ pub fn weave_of(passes: [(Int, Bool)], on_first: Int) -> Text {
 
 pub fn read_crossing_places(paths: [Painted]) -> List<Point> {
   meetings_of(pieces_of(0, paths) + pieces_of(1, paths)).map(meeting => meeting.at)
+}
+
+// Counts the crossings that have run together into a blob, in ropes of this width. A crossing is
+// taken to be clear if some small circle around it passes over the ground four separate times.
+pub fn count_blurred_crossings(paths: [Painted], width: F64) -> Int {
+  pieces = pieces_of(0, paths) + pieces_of(1, paths)
+  meetings_of(pieces).count(meeting => {
+    near = pieces.filter(piece => piece.from.distance_to(meeting.at) < 4.0 * width)
+    [0.75, 1.0, 1.25, 1.5, 2.0, 2.5].all(
+      widths => gaps_on_circle(meeting.at, widths * width, near, width) < 4
+    )
+  })
+}
+
+fn gaps_on_circle(middle: Point, radius: F64, pieces: [Piece], width: F64) -> Int {
+  is_covered = List.filled_by(72, i => {
+    at = middle + Point.at_angle(F64(i) * pi / 36.0) * radius
+    pieces.any(piece => {
+      nearest = piece.from.toward(piece.to, at.share_along(piece.from, piece.to))
+      at.distance_to(nearest) <= width / 2.0
+    })
+  })
+
+  var gaps = 0
+  for i, covered in is_covered {
+    if covered and not is_covered[(i + 1) % is_covered.size] { gaps += 1 }
+  }
+
+  gaps
 }
 
 pub fn read_picture(paths: [Painted]) -> Reading {
@@ -195,4 +225,13 @@ test "the reader tells a twist from its mirror image" {
   expect read_picture([rising, falling]).has_fraction(-1, 1)
   expect not read_picture([rising, falling]).has_fraction(1, 1)
   expect read_weave([falling, rising]) == "+0 | -0" and read_weave([rising, falling]) == "-0 | +0"
+}
+
+test "the reader tells an open loop from one that the rope's own width fills" {
+  looped = [
+    Painted { rope: 0, path: "M-20,20 -5,5 5,-5 0,-10" },
+    Painted { rope: 0, path: "M0,-10 -5,-5 5,5 20,20" },
+    Painted { rope: 1, path: "M-20,90 20,90" },
+  ]
+  expect count_blurred_crossings(looped, 4.0) == 0 and count_blurred_crossings(looped, 9.0) == 1
 }
