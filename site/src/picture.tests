@@ -103,9 +103,9 @@ fn check_crossings_stay_clear(moves: [Move]) {
   }
 }
 
-test "every crossing stays clear to see, until the ropes run out" (seed: Int) {
+test "every crossing stays clear to see, until the ropes run out" {
   set_time_limit(120s)
-  var rng = random.new(seed)
+  var rng = random.new(each(0..5))
 
   // A twist of upright lines makes a loop, and a twist of level ones doesn't.
   var moves = moves_for(each("RT", "T"))

@@ -31,6 +31,9 @@ const low_point = Point { x: 0.02, y: 0.05 }
 // A bead moves at most this share of the distance to a rope.
 const safe_share = 0.45
 
+// A stretch of rope from one crossing to another keeps this many beads, once it has them.
+const fewest_between_crossings = 3
+
 // The ropes as a graph. A node is a bead, or the two beads of a crossing.
 type Mesh {
   nodes: List<Point>,
@@ -207,7 +210,9 @@ fn respaced(rope: [Bead], spacing: F64, room: [F64]) -> List<Bead> {
   for i in 1..rope.size {
     invariant passes_on(beads) == passes_on(rope[..i])
 
-    has_dropped = not has_dropped and is_spare(rope, i, spacing, room[i])
+    has_dropped = not has_dropped
+      and is_spare(rope, i, spacing, room[i])
+      and not holds_crossings_apart(beads, rope[i + 1..])
     if has_dropped { continue }
     previous = beads[beads.size - 1].at
     if previous.distance_to(rope[i].at) > 1.4 * spacing {
@@ -224,8 +229,17 @@ fn respaced(rope: [Bead], spacing: F64, room: [F64]) -> List<Bead> {
 fn is_spare(rope: [Bead], i: Int, spacing: F64, room: F64) -> Bool {
   if rope.size <= fewest_beads or i == rope.size - 1 or rope[i].pass is not none { return false }
   (before, bead, after) = (rope[i - 1], rope[i].at, rope[i + 1])
-  if before.pass is not none and after.pass is not none { return false }
   shortcut = before.at.toward(after.at, bead.share_along(before.at, after.at))
   before.at.distance_to(after.at) < 1.3 * spacing
     and bead.distance_to(shortcut) < min(room / 2.0, spacing / 12.0)
+}
+
+// Whether the bead between these two parts of a rope is one of the last on its stretch. Only beads
+// hold a stretch open, and with too few the ropes around it would squeeze it to a blob, or to
+// nothing. A loop, which starts and ends at the same crossing, needs the most.
+fn holds_crossings_apart(behind: [Bead], ahead: [Bead]) -> Bool {
+  start = behind.find_last_where(bead => bead.pass is not none) else return false
+  end = ahead.find_where(bead => bead.pass is not none) else return false
+  is_loop = behind[start].pass?.crossing == ahead[end].pass?.crossing
+  behind.size - start + end <= (if is_loop { fewest_beads } else { fewest_between_crossings })
 }

@@ -1,5 +1,5 @@
 import test_tabs { css, open_tab, wait }
-import ./helpers { choose, play, says_free, shows }
+import ./helpers { play, says_free, shows }
 
 with test_tabs
 
@@ -47,11 +47,12 @@ test "the next order doesn't get the last one's pull" {
 
 test "a free tangle that jams says so, and keeps its drawing" {
   set_time_limit(120s)
-  tab = open_tab("/")
-  choose(tab, 8)
-  play(tab, "TRTTRTTRTTTRRRTRTTRTTTTTRTTRTT")
+
+  // A search found this one. Any change to how the ropes settle changes which tangles jam.
+  tab = open_tab("/?tangle=RRRTRTRTTTRRTRRRTRRTRRRTRRTTTRRTRRRTRRRTTRTTRTTRTTTTRT")
+  play(tab, "T")
   tab.click("Pull them tight")
   wait(1s)
   expect tab.has_text(css(".ropes-now"), "jams") and tab.is_disabled("Pull them tight")
-  expect shows(tab, 23, 0, 1) and says_free(tab)
+  expect shows(tab, 26, 0, 1) and says_free(tab)
 }
