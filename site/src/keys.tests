@@ -30,3 +30,14 @@ test "keys make no moves behind the help" {
   tab.click("Back to the market")
   expect figures(tab) == ["0", "1", "4"] and tab.count(css("dialog")) == 0
 }
+
+test "someone tying a tangle keeps their place when the lines happen to come free" {
+  tab = open_tab("/")
+  tab.click("Tie your own")
+  for button in ["Twist", "Rotate", "Twist"] { tab.press_in(button, "enter") }
+
+  wait(1.5s)
+  expect tab.is_visible("Pull them tight")
+  tab.press("enter")
+  expect figures(tab) == ["4", "3"]
+}
