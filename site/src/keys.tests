@@ -1,4 +1,5 @@
-import test_tabs { css, open_tab, role, wait }
+import random
+import test_tabs { BrowserTab, css, open_tab, role, wait }
 import ./helpers { figures, says_free, shows }
 
 with test_tabs
@@ -40,4 +41,24 @@ test "someone tying a tangle keeps their place when the lines happen to come fre
   expect tab.is_visible("Pull them tight")
   tab.press("enter")
   expect figures(tab) == ["4", "3"]
+}
+
+test "the focus stays on the button that was pressed, for as long as that can be pressed" {
+  set_time_limit(120s)
+  tab = open_tab("/")
+  tab.set_frame_rate(4)
+  tab.click(each("Tie your own", "Jiaozi, 0 of 3 dumplings"))
+  var rng = random.new(each(0..6))
+  names = ["Twist", "Twist", "Rotate", "Rotate", "Undo", "Hint"]
+  for _ in 0..10 {
+    button = role(:button, names[rng.below(names.size)])
+    if not can_press(tab, button) { continue }
+    tab.press_in(button, "enter")
+    wait(2s)
+    expect not can_press(tab, button) or tab.is_focused(button)
+  }
+}
+
+fn can_press(tab: BrowserTab, button: Str) -> Bool {
+  tab.is_visible(button) and tab.is_enabled(button)
 }
