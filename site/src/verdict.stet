@@ -16,15 +16,15 @@ pub view Verdict(win: Win, par: Int) {
       <span class="ropes-now">{about_the_ropes()}</span>
     </p>
     <div class="tools">
-      <PullButton/>
+      <PullButton takes_focus={true}/>
       <NextButton/>
     </div>
   </section>
 }
 
-pub view PullButton() {
+pub view PullButton(takes_focus: Bool = false) {
   <button
-    autofocus
+    autofocus={takes_focus}
     class.primary={not tug.is_pulling}
     disabled={tug.has_snagged}
     on.click={if tug.is_pulling { tug.let_go() } else { game.pull_tight() }}
