@@ -58,3 +58,29 @@ test "no cart, as the browser lays it out, stands on a crossing" {
     play(tab, "R")
   }
 }
+
+fn is_square_in_sight(tab: BrowserTab, height: Int) -> Bool {
+  box = tab.bounding_box(css(".square"))
+  box.y > -1.0 and box.y + box.height < F64(height) + 1.0
+}
+
+test "on any screen, the square is in sight when the lines come free and while they're pulled" {
+  set_time_limit(120s)
+  tab = open_tab("/")
+  tab.set_frame_rate(4)
+  (width, height) = each((320, 568), (375, 667), (667, 375), (1366, 700))
+  tab.resize(width, height)
+  (order, keys) = each(("Jiaozi, 0 of 3 dumplings", "rt"), ("Tie your own", "trt"))
+  tab.click(order)
+  for key in keys.chars { tab.press("{key}") }
+
+  wait(2s)
+  expect is_square_in_sight(tab, height)
+  for button in ["Pull them tight", "Put them back"] {
+    // The player may have scrolled further than it takes to reach the button.
+    tab.scroll_by(button, 0.0, 200.0)
+    tab.click(button)
+    wait(500ms)
+    expect is_square_in_sight(tab, height)
+  }
+}
