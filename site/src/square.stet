@@ -14,6 +14,7 @@ pub view Square() {
   live radius = customer_radius(game.curves)
 
   <svg
+    id="square"
     class="square"
     viewBox="-500 -500 1000 1000"
     role="img"
@@ -30,6 +31,8 @@ pub view Square() {
     <Carts curves={game.curves} vaulting={game.frame.vaulting} on.push={game.make(value)}/>
   </svg>
 }
+
+pub fn show_square() { Window.scroll_into_view("square") }
 
 fn description_of(tangle: Tangle) -> Text {
   corners = tangle.corners

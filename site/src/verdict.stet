@@ -2,9 +2,13 @@
 import ./dumplings { Dumplings }
 import ./game
 import ./play { Win }
+import ./square { show_square }
 import ./tug
 
 pub view Verdict(win: Win, par: Int) {
+  // On a small screen, giving its button the focus scrolls the free lines out of sight.
+  task look_back { show_square() }
+
   <section class="verdict" aria-label="Result">
     <header>
       <h2>"The lines are free!"</h2>
@@ -27,7 +31,10 @@ pub view PullButton(takes_focus: Bool = false) {
     autofocus={takes_focus}
     class.primary={not tug.is_pulling}
     disabled={tug.has_snagged}
-    on.click={if tug.is_pulling { tug.let_go() } else { game.pull_tight() }}
+    on.click={
+      if tug.is_pulling { tug.let_go() } else { game.pull_tight() }
+      show_square()
+    }
   >
     if tug.is_pulling { "Put them back" } else { "Pull them tight" }
   </button>
