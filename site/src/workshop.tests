@@ -37,3 +37,10 @@ test "a tangle that couldn't be undone can't be made a puzzle" {
   play(tab, "T")
   expect not tab.is_visible("Make it a puzzle") and tab.has_text(css(".workshop"), "enough rope")
 }
+
+test "pressing Tie your own again keeps what's been tied" {
+  tab = open_workshop()
+  play(tab, "TTRT")
+  tab.click("Tie your own")
+  expect figures(tab) == ["4", "3"] and shows(tab, 3, 1, 2)
+}
