@@ -1,5 +1,5 @@
 import test_tabs { css, open_tab, wait }
-import ./helpers { choose, figures, play, says_free, shows }
+import ./helpers { choose, drawing, figures, play, says_free, shows }
 
 with test_tabs
 
@@ -60,4 +60,31 @@ test "scores that can't be read don't stop the game" {
   tab.reload()
   play(tab, "T")
   expect tab.texts(css(".total")) == ["3 of 36 dumplings"]
+}
+
+test "no button that's lit, or that only shows something, costs the player their moves" {
+  tab = open_tab("/")
+  tab.set_frame_rate(4)
+  tab.click(each(css(".board li:nth-child(5) button"), "Tie your own", "Surprise me"))
+  play(tab, "TTR")
+  before = (figures(tab), drawing(tab), tab.address())
+  lit = css(".board [aria-pressed=true]")
+  for button in [
+    lit,
+    "Hint",
+    "Which move is best?",
+    "Copy the link",
+    "Help",
+    "Back to the market",
+  ] {
+    if tab.is_visible(button) { tab.click(button) }
+    expect (figures(tab), drawing(tab), tab.address()) == before
+  }
+}
+
+test "an order that's finished can be played again by choosing it" {
+  tab = open_tab("/")
+  play(tab, "T")
+  choose(tab, 1)
+  expect not says_free(tab) and figures(tab) == ["0", "1", "4"]
 }
