@@ -31,7 +31,8 @@ tested claim tug.curves is none or (@tangle.fraction.top == 0 and not @is_moving
 pub live dumplings = @puzzle?.dumplings_for(@round.steps.size) else 3
 
 pub fn serve(order: Order) {
-  begin(order)
+  // Choosing the order that's under way only goes back to it. Start over is for wiping its moves.
+  if order != @order or @order.is_over(@tangle) { begin(order) }
   show_in_address(order)
 
   // On a phone, the menu is a long way below the square.

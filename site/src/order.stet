@@ -30,8 +30,10 @@ pub fn Order.puzzle(self) -> Puzzle? {
 }
 
 // A puzzle is over once its lines are free, but the workshop never is.
+pub fn Order.is_over(self, tangle: Tangle) -> Bool { self != :workshop and tangle.is_free() }
+
 pub fn Order.allows(self, move: Move, tangle: Tangle) -> Bool {
-  tangle.allows(move) and (self == :workshop or not tangle.is_free())
+  tangle.allows(move) and not @is_over(tangle)
 }
 
 // Tries random moves until they tie something that's about as hard as the middle of the menu.
