@@ -47,3 +47,9 @@ test "a home-made tangle reaches a friend as it was tied, even with a full turn 
     expect corners(player) == ["wonton", "jiaozi", "bao", "tea"]
   }
 }
+
+test "a link that starts with no rope left doesn't tell the player to undo a twist" {
+  set_time_limit(120s)
+  tab = open_tab("/?tangle=R" + "T".repeat(30))
+  expect tab.texts(css(".notice")) == ["The ropes have run out at 30 crossings."]
+}
