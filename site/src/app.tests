@@ -132,6 +132,18 @@ test "the ropes run out at 30 crossings" {
   expect tab.is_enabled("Twist") and tab.count(role(:alert)) == 0
 }
 
+test "the notice offers a way to twist again exactly when there is one" {
+  set_time_limit(120s)
+  tied = each(28..=30)
+  tab = open_tab("/?tangle=R" + "T".repeat(tied))
+  tab.set_frame_rate(4)
+  play(tab, "T".repeat(30 - tied))
+  is_offered = tab.has_text(role(:alert), "To twist again")
+  way_out = each("Undo", "Start over")
+  if tab.is_enabled(way_out) { tab.click(way_out) }
+  expect tab.is_enabled("Twist") == is_offered
+}
+
 test "for someone who asks for less motion, a move is shown at once" {
   set_time_limit(120s)
   tab = open_tab("/")
