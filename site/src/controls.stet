@@ -31,7 +31,10 @@ pub view MoveButtons() {
   </div>
   if not game.tangle.allows(:twist) and game.can_make(:rotate) {
     <p class="notice" role="alert">
-      "The ropes have run out at {most_crossings} crossings. To twist again, undo a twist or start over."
+      "The ropes have run out at {most_crossings} crossings."
+      if game.round.steps.any(step => step.move == :twist) {
+        " To twist again, undo a twist or start over."
+      }
     </p>
   }
 }
