@@ -27,7 +27,7 @@ pub view Hint() {
         }
       </dl>
       if not game.round.steps.is_empty() { <Trail/> }
-      // Advice is for one tangle, and is put away again when that changes.
+      // Advice is for one fraction, and is put away again when that changes.
       <Advice key={game.tangle.fraction.label()}/>
     </section>
   } else {

@@ -1,7 +1,8 @@
 // Lets the ropes slide into smooth curves that keep clear of each other.
 //
-// However the forces push, no crossing is made or lost. The ropes are pinned together where they
-// cross, and in one step a bead moves less than half of the way to any rope that's near it.
+// The forces mustn't make or lose a crossing. So the ropes are pinned together where they cross, in
+// one step a bead moves less than half of the way to any rope that's near it, and each stretch
+// keeps enough beads to stay open. Only the pins are proved.
 import ./layout { Bead, Layout, fewest_beads }
 import ./pins { passes_on, pins_of, same_passes }
 import ./point { Point }
