@@ -1,5 +1,6 @@
 import test_tabs { BrowserTab, css, open_tab }
-import ./helpers { play, says_free, shows }
+import ./helpers { choose, play, says_free, shows }
+import ./menu { Dish }
 
 with test_tabs
 
@@ -12,4 +13,21 @@ test "Shumai's card doesn't say that the lines are one twist from free when they
   tab.click("Start over")
   play(tab, "T")
   expect says_free(tab) and not remark_on(tab).contains("one twist from free")
+}
+
+test "a card shows its order's remark throughout, and the move buttons stay where they are" {
+  set_time_limit(120s)
+  tab = open_tab("/")
+  tab.set_reduced_motion(true)
+  tab.resize(each(320, 1366), 1200)
+  for dish in Dish.all {
+    choose(tab, Int(dish) + 1)
+    place = tab.bounding_box(css(".moves"))
+
+    // Shumai is the only order that a twist would free.
+    for key in [if dish == :shumai { "r" } else { "t" }, "t", "u", "u"] {
+      tab.press(key)
+      expect remark_on(tab) == dish.remark and tab.bounding_box(css(".moves")) == place
+    }
+  }
 }
