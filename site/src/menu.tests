@@ -5,19 +5,22 @@ import ./tangle { Tangle }
 // What a player would take each remark to say, with `now` in front of them. A remark that's new or
 // reworded fails until its meaning is written here.
 fn is_true(remark: Str, dish: Dish, now: Tangle) -> Bool {
-  way = shortest_way(now.fraction)
+  from_start = shortest_way(dish.puzzle().start.fraction)
   match remark {
-    "It looks hopeless, but these lines are one twist from free." => way == [Move.twist]
-    "Twisting always goes the same way, so to undo a twist you'll have to rotate first." =>
-      way.first() == Move.rotate
+    "At the very start, this order looks hopeless but takes only one twist." =>
+      from_start == [Move.twist]
+    "Twisting always goes the same way, so the best first move of this order is to rotate." =>
+      from_start.first() == Move.rotate
     "Free lines run left to right. Ones that run top to bottom don't count, and no twist will help them." =>
       runs_across(now) or (not now.is_free() and now.fraction.after(:twist) == now.fraction)
-    // Free lines may have been pulled tight, which leaves no crossings to look at.
-    "Look at the crossings that are nearest to the carts." => not now.is_free()
-    "It gets worse before it gets better." => gets_worse_first(way)
-    "Rotating twice in a row never gets you any closer." =>
-      shortest_way(now.fraction.after(:rotate).after(:rotate)).size >= way.size
-    "It took only three twists to get into this." => now.crossings.size == 3
+    "When you're stuck, look at the crossings that are nearest to the carts." =>
+      now.is_free() or not now.crossings.is_empty()
+    "From its start, this order gets worse before it gets better." => gets_worse_first(from_start)
+    "Rotating twice in a row never gets you any closer." => shortest_way(
+      now.fraction.after(:rotate).after(:rotate)
+    ).size >= shortest_way(now.fraction).size
+    "This order started out as only three twists." =>
+      dish.puzzle().setup == [Move.twist, :twist, :twist]
     else => small_talk.has(remark)
   }
 }
