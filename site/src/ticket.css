@@ -23,17 +23,23 @@ p { margin: 0.25rem 0 0.5rem; font-size: 0.95rem; line-height: 1.35 }
 dl {
   display: flex;
   justify-content: space-between;
-  gap: 0.5rem;
+  gap: 0.4rem;
   margin: 0;
   padding-top: 0.45rem;
   border-top: 2px dashed #d9bf93;
 }
 
 dl > div { display: flex; align-items: baseline; gap: 0.4rem }
-dt { color: #6d5140; font-size: 0.8rem }
+
+/* A name that wrapped as the figures grew would push the move buttons down. */
+dt { color: #6d5140; font-size: 0.8rem; white-space: nowrap }
 
 dd {
   margin: 0;
   font: 700 1.25rem var(--font-heading);
   font-variant-numeric: lining-nums tabular-nums;
+}
+
+@media (width < 360px) {
+  dl > div { gap: 0.2rem }
 }
