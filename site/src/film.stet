@@ -29,6 +29,17 @@ pub fn film_of(move: Move, tangle: Tangle, layout: Layout) -> List<Layout> {
   }
 }
 
+pub fn last_frame_of(move: Move, tangle: Tangle, layout: Layout) -> Layout {
+  claim if pins_of(layout) == pins_for(tangle.crossings) {
+    pins_of(result) == pins_for(knot_of(tangle).after(move).crossings)
+  }
+
+  // A round can have any number of rotations, and filming them all would make it slow to open.
+  if move == :rotate { return rotating(layout, 1.0) }
+  film = film_of(move, tangle, layout)
+  film[film.size - 1]
+}
+
 // The carts lead, and the middle of the tangle follows a moment later.
 fn rotating(layout: Layout, progress: F64) -> Layout {
   layout.turned(radius => {

@@ -41,6 +41,23 @@ pub fn Play.new(order: Order) -> Play {
   Play { order, puzzle, round, reel }
 }
 
+// The order at rest with these moves made. It's at its start instead if they need too much rope, or
+// would free a puzzle.
+pub fn Play.resumed(order: Order, moves: [Move]) -> Play {
+  start = Play(order)
+  var play = copy start
+  for move in moves {
+    if not play.round.tangle.allows(move) { return start }
+    play.reel.jump(move, play.round.tangle)
+    play.round.make(move)
+    if play.is_over() { return start }
+  }
+
+  play
+}
+
+pub fn Play.is_over(self) -> Bool { @order.is_over(@round.tangle) }
+
 // Returns false if the move isn't allowed.
 pub fn Play.make(edit self, move: Move) -> Bool {
   spec before = knot_of(old @round.tangle)

@@ -22,3 +22,33 @@ test "only a dish on the menu has a score, and only at zero" {
   expect dish.score() == Score { dish: :jiaozi, moves: 2 } and special.score() is none
   expect Play(:workshop).score() is none
 }
+
+test "a resumed round is the one that was played, to the last bead, and so is each Undo" (
+  moves: [Move; 6],
+) {
+  var played = Play(:workshop), resumed = Play.resumed(:workshop, moves)
+  for move in moves { expect played.make(move) }
+
+  expect not resumed.is_moving()
+  for _ in moves {
+    played.skip_to_end()
+    resumed.skip_to_end()
+    expect resumed.round == played.round and resumed.frame() == played.frame()
+    expect played.undo() and resumed.undo()
+  }
+}
+
+test "moves that reach zero are dropped from a puzzle, even on the way, but not from the workshop" {
+  moves = [Move.rotate, :twist, :twist]
+  for count in [2, 3] {
+    expect Play.resumed(:dish(:jiaozi), moves[..count]).round == Play(:dish(:jiaozi)).round
+  }
+
+  expect Play.resumed(:workshop, [:twist, :rotate, :twist]).win()?.moves == 3
+}
+
+test "moves are resumed up to 30 crossings, and dropped beyond that" {
+  set_time_limit(120s)
+  expect Play.resumed(:dish(:khinkali), List.filled(27, Move.twist)).round.steps.size == 27
+  expect Play.resumed(:dish(:khinkali), List.filled(28, Move.twist)).round.steps.is_empty()
+}

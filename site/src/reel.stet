@@ -1,5 +1,5 @@
 // The drawing's side of a game. Moves are made at once, and their films wait here to be shown.
-import ./film { film_of }
+import ./film { film_of, last_frame_of }
 import ./fraction { Move }
 import ./knot { knot_of, tied }
 import ./layout { Layout }
@@ -46,8 +46,7 @@ pub fn Reel.new(moves: [Move]) -> Reel {
   for i, move in moves {
     invariant reel.moves == moves[..i] and knot_of(tangle) == tied(moves[..i])
 
-    reel.play(move, tangle)
-    reel.skip_to_end()
+    reel.jump(move, tangle)
     tangle.make(move)
   }
 
@@ -63,6 +62,16 @@ pub fn Reel.play(edit self, move: Move, before: Tangle) {
   @moves = proof_only(@moves + [move])
   @rests.push(film[film.size - 1])
   @queue(film)
+}
+
+// Leaves the ropes as `play` would, with no film to show.
+pub fn Reel.jump(edit self, move: Move, before: Tangle) {
+  proved require knot_of(before) == tied(@moves)
+  claim @moves == old @moves + [move] and @is_playing() == old @is_playing()
+
+  rest = last_frame_of(move, before, @rests[@rests.size - 1])
+  @moves = proof_only(@moves + [move])
+  @rests.push(rest)
 }
 
 // Takes back the last move, by showing its film backward. `before` is the tangle that it was made
