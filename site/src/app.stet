@@ -7,6 +7,7 @@ import ./hint { Hint, HintButton }
 import ./keys
 import ./market { Lanterns }
 import ./play { Play }
+import ./shelf
 import ./tug
 import ./square { Square }
 import ./ticket { Ticket }
@@ -17,8 +18,8 @@ import ./workshop { Workshop }
 // faster.
 const config = site.Config { wasm: ["site/src/film", "site/src/pull"] }
 
-// Saving takes a Score, which only a dish at zero gives.
-claim never uses Storage.set except [game.save_score]
+// Saving a score takes a Score, which only a dish at zero gives. The shelf has keys of its own.
+claim never uses Storage.set except [game.save_score, shelf.put]
 
 // These functions' claims keep a pull to free lines, and nothing on the page goes around them.
 claim never uses tug.pull except [game.pull_tight]

@@ -1,6 +1,8 @@
 // The number that describes a tangle, and what each move does to it.
+import json { Json }
 
 pub type Move = twist | rotate
+Move is Json
 
 // A fraction in lowest terms. Dividing by zero is allowed, and gives the one value 1/0, which has
 // no sign.

@@ -7,12 +7,13 @@ import ./motion { each_frame, wants_stillness }
 import ./order { Order, surprise }
 import ./play { Play, Score }
 import ./scores { Scores }
+import ./shelf
 import ./tug
 
 live saved = storage.slot("dumpling-lines.scores", Scores {})
 pub live scores = @saved.value
 
-var play = Play(linked_order() else :dish(@scores.next_dish()))
+var play = shelf.open(linked_order() else :dish(@scores.next_dish()))
 
 pub live order = @play.order
 pub live puzzle = @play.puzzle
@@ -32,7 +33,7 @@ pub live dumplings = @puzzle?.dumplings_for(@round.steps.size) else 3
 
 pub fn serve(order: Order) {
   // Choosing the order that's under way only goes back to it. Start over is for wiping its moves.
-  if order != @order or @order.is_over(@tangle) { begin(order) }
+  if order != @order or @order.is_over(@tangle) { begin(shelf.open(order)) }
   show_in_address(order)
 
   // On a phone, the menu is a long way below the square.
@@ -41,19 +42,24 @@ pub fn serve(order: Order) {
 
 pub fn serve_surprise() { serve(:special(surprise(Random.below(1_000_000_000)))) }
 
-pub fn start_over() { begin(@order) }
+pub fn start_over() {
+  begin(Play(@order))
+  shelf.keep_unless_replaced(@play)
+}
 
-fn begin(order: Order) {
+fn begin(take next: Play) {
   claim tug.forget called
 
-  @play = Play(order)
+  @play = next
   tug.forget()
 }
 
 pub fn can_make(move: Move) -> Bool { @order.allows(move, @tangle) }
 
 pub fn make(move: Move) {
-  if make_and_show(move) and @play.score() is some(score) { save_score(score) }
+  if not make_and_show(move) { return }
+  if @play.score() is some(score) { save_score(score) }
+  shelf.keep(@play)
 }
 
 fn make_and_show(move: Move) -> Bool {
@@ -69,7 +75,9 @@ fn save_score(score: Score) { @saved.change(scores => scores.record(score)) }
 pub fn undo() {
   claim after Play.undo returned true { tug.forget called }
 
-  if @play.undo() { show_change() }
+  if not @play.undo() { return }
+  show_change()
+  shelf.keep_unless_replaced(@play)
 }
 
 fn show_change() {

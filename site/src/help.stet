@@ -30,6 +30,7 @@ view Explanation() {
     <li><b>"Rotate"</b>" sends every cart on to the next corner, clockwise."</li>
   </ul>
   <p>"Use the buttons, or tap a cart: one on the right to twist, or one on the left to rotate."</p>
+  <p>"Unfinished tangles are kept in this browser, so you can leave one and come back to it."</p>
   <h3>"The secret fraction"</h3>
   <p>
     "John Conway found that every such tangle has a fraction. Two separate lines, running left to right, are 0. "

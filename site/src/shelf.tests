@@ -1,0 +1,181 @@
+import test_tabs { BrowserTab, css, open_blank_tab, open_tab, wait }
+import ./helpers { choose, figures, painted_on, play, says_free, shows }
+
+with test_tabs
+
+fn moves_on(tab: BrowserTab) -> Int { figures(tab)[0].to_int() else panic("there's no count") }
+fn total_on(tab: BrowserTab) -> Text { tab.texts(css(".total")).join("") }
+
+// Stores moves as the page does, from a T for each twist and an R for each rotation.
+fn plant(tab: BrowserTab, name: Str, start: Str, letters: Str) {
+  moves = letters.bytes.map(letter => if letter == 'T' { `"twist"` } else { `"rotate"` }).join(",")
+  tab.store(:local, "dumpling-lines.kept.{name}", "\{\"start\":\"{start}\",\"moves\":[{moves}]}")
+}
+
+test "a round is as it was left, and its moves can be undone and count toward the score" {
+  tab = open_tab("/")
+  choose(tab, 5)
+  play(tab, "RT")
+  left = painted_on(tab)
+  choose(tab, 2)
+  play(tab, "R")
+  expect shows(tab, 1, -1, 1)
+  choose(tab, 5)
+  expect shows(tab, 3, 1, 2) and moves_on(tab) == 2 and painted_on(tab) == left
+  tab.reload()
+  choose(tab, 5)
+  expect moves_on(tab) == 2 and painted_on(tab) == left
+  tab.click("Undo")
+  wait(1.5s)
+  expect shows(tab, 2, -1, 2) and moves_on(tab) == 1
+
+  play(tab, "TRTT")
+  expect tab.is_visible("It took 5 moves, and can't be done in fewer.")
+  tab.reload()
+  expect tab.is_visible("Order 1 of 12") and total_on(tab) == "3 of 36 dumplings"
+  choose(tab, 5)
+  expect shows(tab, 2, 2, 1) and moves_on(tab) == 0
+  choose(tab, 2)
+  expect shows(tab, 1, -1, 1) and moves_on(tab) == 1
+}
+
+test "a move is kept while the carts are still moving, and so is an Undo, even of a win" {
+  tab = open_tab("/")
+  for key in ["r", "r", "t", "u"] { tab.press(key) }
+
+  tab.reload()
+  choose(tab, 1)
+  expect shows(tab, 4, -1, 1) and moves_on(tab) == 2 and total_on(tab) == "2 of 36 dumplings"
+}
+
+test "the workshop keeps its tangle until Start over, which wipes no other round" {
+  tab = open_tab("/")
+  tab.click("Tie your own")
+  play(tab, "TTRT")
+  tab.reload()
+  tab.click("Tie your own")
+  expect shows(tab, 3, 1, 2) and figures(tab) == ["4", "3"]
+  tab.click("Make it a puzzle")
+  expect tab.address() == "/?tangle=TTRT" and moves_on(tab) == 0
+  choose(tab, 3)
+  play(tab, "T")
+  tab.click("Tie your own")
+  expect shows(tab, 3, 1, 2) and figures(tab) == ["4", "3"]
+  tab.click("Start over")
+  tab.reload()
+  tab.click("Tie your own")
+  expect figures(tab) == ["0", "0"]
+  choose(tab, 3)
+  expect shows(tab, 3, 1, 0) and moves_on(tab) == 1
+}
+
+test "the workshop is kept at zero, and its pull isn't" {
+  tab = open_tab("/")
+  tab.click("Tie your own")
+  play(tab, "TRT")
+  tab.click("Pull them tight")
+  wait(5s)
+  expect shows(tab, 0, 0, 1)
+  tab.reload()
+  tab.click("Tie your own")
+  expect shows(tab, 2, 0, 1) and figures(tab) == ["3", "2"]
+  expect tab.has_text(css(".workshop"), "The lines are free.") and tab.is_enabled("Pull them tight")
+}
+
+test "the special that's kept is the last one with a move, and its link has none of them" {
+  tab = open_tab("/?tangle=TTT")
+  play(tab, "RT")
+  tab.reload()
+  tab.click("Copy the link")
+  expect shows(tab, 4, 2, 3) and moves_on(tab) == 2
+  expect (tab.copied() else "").ends_with("?tangle=TTT")
+  choose(tab, 8)
+  expect moves_on(tab) == 0
+  tab.visit("/?tangle=TT")
+  tab.visit("/?tangle=TTT")
+  expect moves_on(tab) == 2
+  tab.visit("/?tangle=TT")
+  play(tab, "R")
+  tab.visit("/?tangle=TTT")
+  expect shows(tab, 3, 3, 1) and moves_on(tab) == 0
+}
+
+test "a home-made puzzle with a full turn in it keeps its moves through a reload" {
+  tab = open_tab("/")
+  tab.click("Tie your own")
+  play(tab, "TRRRRT")
+  tab.click("Make it a puzzle")
+  play(tab, "RT")
+  tab.reload()
+  expect shows(tab, 3, 1, 2) and figures(tab) == ["2", "5", "3"]
+}
+
+test "taking moves back in one special doesn't wipe the one that has replaced it" {
+  (first, second) = (open_tab("/?tangle=TTT"), open_tab("/?tangle=TT"))
+  play(first, "RT")
+  play(second, "R")
+  first.click(each("Undo", "Start over"))
+  second.reload()
+  expect moves_on(second) == 1
+}
+
+test "two tabs keep each other's rounds, and the later change to one that they share" {
+  (first, second) = (open_tab("/"), open_tab("/"))
+  choose(first, 5)
+  choose(second, 4)
+  first.click("Rotate")
+  second.click("Rotate")
+  third = open_tab("/")
+  choose(third, 5)
+  expect shows(third, 2, -1, 2) and moves_on(third) == 1
+  choose(third, 4)
+  expect shows(third, 3, -2, 1) and moves_on(third) == 1
+
+  play(third, "RRR")
+  play(second, "T")
+  third.close()
+  choose(first, 4)
+  expect shows(first, 4, -1, 1) and moves_on(first) == 2
+}
+
+test "moves that need too much rope or reach zero are dropped, and the scores stay" {
+  set_time_limit(120s)
+  tab = open_blank_tab()
+  tab.store(:local, "dumpling-lines.scores", `{"fewest_moves":{"shumai":1}}`)
+  plant(tab, "khinkali", "TTT", "T".repeat(28))
+  plant(tab, "jiaozi", "T", "RT")
+  plant(tab, "mandu", "TT", "RT")
+  tab.visit("/")
+  wait(2s)
+  expect shows(tab, 1, 1, 1) and moves_on(tab) == 0 and not says_free(tab)
+  choose(tab, 8)
+  expect shows(tab, 3, 3, 1) and moves_on(tab) == 0 and not says_free(tab)
+  choose(tab, 5)
+  expect moves_on(tab) == 2 and total_on(tab) == "3 of 36 dumplings"
+}
+
+test "moves that can't be read are dropped, and cost no other round its own" {
+  tab = open_blank_tab()
+  plant(tab, "mandu", "TT", "RT")
+  damaged = each(
+    "soup",
+    "null",
+    `{"start":"TTRTRT","moves":7}`,
+    `{"start":"TTRTRT","moves":["rotate","stir"]}`,
+    `{"start":"TT","moves":["rotate"]}`,
+  )
+  tab.store(:local, "dumpling-lines.kept.shumai", damaged)
+  tab.visit("/")
+  expect figures(tab) == ["0", "1", "4"]
+  play(tab, "R")
+  tab.reload()
+  expect figures(tab) == ["1", "1", "4"]
+  choose(tab, 5)
+  expect moves_on(tab) == 2
+}
+
+test "the help says that unfinished tangles are kept" {
+  tab = open_tab("/")
+  tab.click("Help")
+  expect tab.has_text(css("dialog"), "Unfinished tangles are kept")
+}
