@@ -2,7 +2,7 @@
 import storage
 import ./curve { Curves }
 import ./fraction { Move }
-import ./link { linked_order, show_in_address }
+import ./link { has_link, linked_order, show_in_address }
 import ./motion { each_frame, wants_stillness }
 import ./order { Order, surprise }
 import ./play { Play, Score }
@@ -13,7 +13,14 @@ import ./tug
 live saved = storage.slot("dumpling-lines.scores", Scores {})
 pub live scores = @saved.value
 
-var play = shelf.open(linked_order() else :dish(@scores.next_dish()))
+var play = shelf.open(first_order())
+
+fn first_order() -> Order {
+  wanted = if has_link() { linked_order() } else { shelf.last_open() }
+  wanted else :dish(@scores.next_dish())
+}
+
+task mark_first_order { shelf.mark_as_open(@play) }
 
 pub live order = @play.order
 pub live puzzle = @play.puzzle
@@ -34,6 +41,7 @@ pub live dumplings = @puzzle?.dumplings_for(@round.steps.size) else 3
 pub fn serve(order: Order) {
   // Choosing the order that's under way only goes back to it. Start over is for wiping its moves.
   if order != @order or @order.is_over(@tangle) { begin(shelf.open(order)) }
+  shelf.mark_as_open(@play)
   show_in_address(order)
 
   // On a phone, the menu is a long way below the square.

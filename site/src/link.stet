@@ -5,10 +5,11 @@ import widgets/toasts
 import ./order { Order }
 import ./puzzle { Puzzle }
 
+pub fn has_link() -> Bool { router.query("tangle") is not none }
 pub fn linked_order() -> Order? { :special(try Puzzle.read(try router.query("tangle"))) }
 
 task warn_of_a_bad_link {
-  if router.query("tangle") is not none and linked_order() is none {
+  if has_link() and linked_order() is none {
     toasts.show(
       "That link isn't a tangle that can be played, so here's one from the menu.",
       kind: :warning,
@@ -19,7 +20,7 @@ task warn_of_a_bad_link {
 pub fn show_in_address(order: Order) {
   if order is :special(puzzle) {
     router.replace("?tangle={puzzle.word()}")
-  } else if router.query("tangle") is not none {
+  } else if has_link() {
     router.replace("?")
   }
 }

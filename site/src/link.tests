@@ -22,7 +22,7 @@ test "a surprise can be shared, and is forgotten on going back to the menu" {
 
   choose(tab, 2)
   tab.reload()
-  expect tab.is_visible("Order 1 of 12")
+  expect tab.is_visible("Order 2 of 12")
 }
 
 test "a link that can't be played says so" {

@@ -1,6 +1,7 @@
 // Where unfinished rounds wait in the browser. Each has a key of its own, and they don't share a
 // slot, so that neither a second tab nor a damaged value can cost one round another's moves.
 import ./kept
+import ./menu { Dish }
 import ./order { Order }
 import ./play { Play }
 
@@ -8,11 +9,25 @@ pub fn open(order: Order) -> Play {
   Play.resumed(order, kept.moves_for(order, get(name_of(order))))
 }
 
-pub fn keep(play: Play) { put(name_of(play.order), kept.write(play)) }
+pub fn keep(play: Play) {
+  put(name_of(play.order), kept.write(play))
+  mark_as_open(play)
+}
 
 // It takes a move for one special to replace another, which a second tab may have played since.
 pub fn keep_unless_replaced(play: Play) {
-  if not kept.is_of_another_tangle(play.order, get(name_of(play.order))) { keep(play) }
+  is_replaced = kept.is_of_another_tangle(play.order, get(name_of(play.order)))
+  if is_replaced { mark_as_open(play) } else { keep(play) }
+}
+
+pub fn mark_as_open(play: Play) {
+  put("last-open", if play.is_over() { "" } else { name_of(play.order) })
+}
+
+// This is none after a finished order, and after a special, which only its link opens.
+pub fn last_open() -> Order? {
+  name = get("last-open")
+  if name == name_of(:workshop) { :workshop } else { :dish(try Dish.from_name(name)) }
 }
 
 fn name_of(order: Order) -> Text {

@@ -23,7 +23,6 @@ test "a round is as it was left, and its moves can be undone and count toward th
   choose(tab, 5)
   expect shows(tab, 3, 1, 2) and moves_on(tab) == 2 and painted_on(tab) == left
   tab.reload()
-  choose(tab, 5)
   expect moves_on(tab) == 2 and painted_on(tab) == left
   tab.click("Undo")
   wait(1.5s)
@@ -44,7 +43,6 @@ test "a move is kept while the carts are still moving, and so is an Undo, even o
   for key in ["r", "r", "t", "u"] { tab.press(key) }
 
   tab.reload()
-  choose(tab, 1)
   expect shows(tab, 4, -1, 1) and moves_on(tab) == 2 and total_on(tab) == "2 of 36 dumplings"
 }
 
@@ -53,7 +51,6 @@ test "the workshop keeps its tangle until Start over, which wipes no other round
   tab.click("Tie your own")
   play(tab, "TTRT")
   tab.reload()
-  tab.click("Tie your own")
   expect shows(tab, 3, 1, 2) and figures(tab) == ["4", "3"]
   tab.click("Make it a puzzle")
   expect tab.address() == "/?tangle=TTRT" and moves_on(tab) == 0
@@ -63,7 +60,6 @@ test "the workshop keeps its tangle until Start over, which wipes no other round
   expect shows(tab, 3, 1, 2) and figures(tab) == ["4", "3"]
   tab.click("Start over")
   tab.reload()
-  tab.click("Tie your own")
   expect figures(tab) == ["0", "0"]
   choose(tab, 3)
   expect shows(tab, 3, 1, 0) and moves_on(tab) == 1
@@ -77,7 +73,6 @@ test "the workshop is kept at zero, and its pull isn't" {
   wait(5s)
   expect shows(tab, 0, 0, 1)
   tab.reload()
-  tab.click("Tie your own")
   expect shows(tab, 2, 0, 1) and figures(tab) == ["3", "2"]
   expect tab.has_text(css(".workshop"), "The lines are free.") and tab.is_enabled("Pull them tight")
 }
@@ -172,6 +167,51 @@ test "moves that can't be read are dropped, and cost no other round its own" {
   expect figures(tab) == ["1", "1", "4"]
   choose(tab, 5)
   expect moves_on(tab) == 2
+}
+
+test "a visit goes on with an order that's being played again, but not once it's finished" {
+  tab = open_tab("/")
+  play(tab, "T")
+  choose(tab, 1)
+  tab.reload()
+  expect tab.is_visible("Order 1 of 12")
+  tab.click("Twist")
+  tab.reload()
+  expect tab.is_visible("Order 2 of 12")
+}
+
+test "a link decides what opens, and after a special or a bad link it's the first order left" {
+  tab = open_tab("/")
+  play(tab, "R")
+  tab.click("Tie your own")
+  tab.visit("/?tangle=TT")
+  expect tab.is_visible("Tonight's special")
+  tab.visit("/")
+  expect tab.is_visible("Order 1 of 12") and moves_on(tab) == 1
+
+  tab.click(each("Tie your own", "Mandu, 0 of 3 dumplings"))
+  tab.visit("/?tangle=soup")
+  wait(100ms)
+  expect tab.is_visible("Order 1 of 12") and moves_on(tab) == 1
+  expect tab.has_text(css(".toast"), "isn't a tangle")
+}
+
+test "with two tabs, a visit opens on the round that was last opened or played" {
+  (first, second) = (open_tab("/"), open_tab("/"))
+  choose(first, 5)
+  choose(second, 4)
+  expect open_tab("/").is_visible("Order 4 of 12")
+  first.click("Rotate")
+  first.reload()
+  expect first.is_visible("Order 5 of 12")
+}
+
+test "a visit opens on the first order left, if what was last open can't be read" {
+  tab = open_tab("/")
+  choose(tab, 5)
+  tab.store(:local, "dumpling-lines.kept.last-open", each("soup", "special"))
+  tab.reload()
+  expect tab.is_visible("Order 1 of 12")
 }
 
 test "the help says that unfinished tangles are kept" {
