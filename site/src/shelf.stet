@@ -40,6 +40,22 @@ fn name_of(order: Order) -> Text {
 
 fn key_for(name: Str) -> Text { "dumpling-lines.kept.{name}" }
 
-fn get(name: Str) -> Text { Storage.get(:local, key_for(name)) else "" }
+fn stored(name: Str) -> Text { Storage.get(:local, key_for(name)) else "" }
 
-fn put(name: Str, text: Str) { _ = Storage.set(:local, key_for(name), text) }
+// Text that the browser wouldn't store lasts for this visit, unless another tab stores a later one.
+data Refused { text: Text, in_place_of: Text }
+
+var refused = Map<Text, Refused>()
+
+fn get(name: Str) -> Text {
+  text = stored(name)
+  if @refused.get(name) is some(newer) and newer.in_place_of == text { newer.text } else { text }
+}
+
+fn put(name: Str, text: Str) {
+  if Storage.set(:local, key_for(name), text) {
+    _ = @refused.swap_remove(name)
+  } else {
+    @refused[name] = Refused { text, in_place_of: stored(name) }
+  }
+}

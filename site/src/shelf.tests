@@ -214,6 +214,36 @@ test "a visit opens on the first order left, if what was last open can't be read
   expect tab.is_visible("Order 1 of 12")
 }
 
+test "if the browser stores nothing, the game plays, and keeps its rounds for the visit" {
+  tab = open_blank_tab()
+  tab.set_storage_full(true)
+  tab.visit("/")
+  play(tab, "RR")
+  choose(tab, 2)
+  choose(tab, 1)
+  expect moves_on(tab) == 2 and tab.stored_keys(:local).is_empty()
+  play(tab, "T")
+  expect says_free(tab)
+  choose(tab, 1)
+  expect moves_on(tab) == 0
+}
+
+test "a change that the browser refused gives way to a later one, from either tab" {
+  (first, second) = (open_tab("/"), open_tab("/"))
+  play(first, "R")
+  first.set_storage_full(true)
+  play(first, "R")
+  choose(first, 2)
+  choose(first, 1)
+  expect moves_on(first) == 2
+  first.set_storage_full(false)
+  is_own_change = each(false, true)
+  if is_own_change { first.click("Undo") } else { play(second, "RRR") }
+  choose(first, 2)
+  choose(first, 1)
+  expect moves_on(first) == if is_own_change { 1 } else { 3 }
+}
+
 test "the help says that unfinished tangles are kept" {
   tab = open_tab("/")
   tab.click("Help")
