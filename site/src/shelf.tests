@@ -249,3 +249,14 @@ test "the help says that unfinished tangles are kept" {
   tab.click("Help")
   expect tab.has_text(css("dialog"), "Unfinished tangles are kept")
 }
+
+test "a round with all 30 crossings and a thousand rotations opens with every move" {
+  set_time_limit(120s)
+  tab = open_blank_tab()
+  plant(tab, "shumai", "TTRTRT", "R" + "T".repeat(26) + "R".repeat(999))
+  tab.visit("/")
+  expect shows(tab, 30, -1, 27) and moves_on(tab) == 1026
+  tab.click("Undo")
+  tab.reload()
+  expect shows(tab, 30, 27, 1) and moves_on(tab) == 1025
+}
