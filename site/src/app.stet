@@ -21,6 +21,9 @@ const config = site.Config { wasm: ["site/src/film", "site/src/pull"] }
 // Saving a score takes a Score, which only a dish at zero gives. The shelf has keys of its own.
 claim never uses Storage.set except [game.save_score, shelf.put]
 
+// Only a move saves a score, so opening a round can't.
+claim never uses game.save_score except [game.make]
+
 // These functions' claims keep a pull to free lines, and nothing on the page goes around them.
 claim never uses tug.pull except [game.pull_tight]
 claim never uses Play.make except [game.make_and_show]

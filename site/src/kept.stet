@@ -2,7 +2,7 @@
 import json { Json }
 import ./fraction { Move }
 import ./order { Order }
-import ./play { Play }
+import ./play { Play, moves_of, resumes_as_it_was }
 
 // Every special is kept in the same place, so `start` says which tangle the moves were made on.
 data Kept { start: Text, moves: List<Move> }
@@ -22,10 +22,27 @@ pub fn write(play: Play) -> Text {
   json.encode(Kept { start: start_word(play.order), moves })
 }
 
+pub fn resume(order: Order, text: Str) -> Play { Play.resumed(order, moves_for(order, text)) }
+
 // Text that can't be read, or is about another tangle, has no moves for this order.
-pub fn moves_for(order: Order, text: Str) -> List<Move> {
+fn moves_for(order: Order, text: Str) -> List<Move> {
   kept = json.try_decode<Kept>(text) else return []
   if kept.start == start_word(order) { kept.moves } else { [] }
+}
+
+// A round comes back with the same moves, fraction and crossings, unless it was finished.
+pub proof fn round_comes_back(left: Play) {
+  claim if write(left) returns text {
+    if resume(left.order, text) returns back {
+      if left.is_over() {
+        back.round.steps.is_empty()
+      } else {
+        moves_of(back.round) == moves_of(left.round) and back.round.tangle == left.round.tangle
+      }
+    }
+  }
+
+  if not left.is_over() { resumes_as_it_was(left) }
 }
 
 pub fn is_of_another_tangle(order: Order, text: Str) -> Bool {

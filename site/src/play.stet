@@ -25,12 +25,22 @@ pub type Play {
   claim every i, step in @round.steps {
     knot_of(step.before) == tied(@reel.moves[..setup_of(@puzzle).size + i])
   }
+  // No move was made on a puzzle that was already free.
+  claim @order == :workshop or every step in @round.steps { step.before.fraction.top != 0 }
 
 spec fn setup_of(puzzle: Puzzle?) -> [Move] {
   if puzzle is some(found) { found.setup } else { [] }
 }
 
-spec fn moves_of(round: Round) -> [Move] { round.steps.map(step => step.move) }
+pub spec fn moves_of(round: Round) -> [Move] { round.steps.map(step => step.move) }
+
+// Whether the moves fit in the rope, and never take a puzzle to zero.
+spec fn is_unfinished(order: Order, moves: [Move]) -> Bool {
+  every count in 0..=moves.size {
+    knot = start_of(order).after_all(moves[..count])
+    knot.crossings.size <= 30 and (order == :workshop or knot.top != 0)
+  }
+}
 
 pub fn Play.new(order: Order) -> Play {
   claim result.order == order and result.round.steps.is_empty() and not result.is_moving()
@@ -44,9 +54,21 @@ pub fn Play.new(order: Order) -> Play {
 // The order at rest with these moves made. It's at its start instead if they need too much rope, or
 // would free a puzzle.
 pub fn Play.resumed(order: Order, moves: [Move]) -> Play {
+  claim result.order == order and not result.is_moving()
+  claim moves_of(result.round) == (if is_unfinished(order, moves) { moves } else { [] })
+  claim knot_of(result.round.tangle) == start_of(order).after_all(moves_of(result.round))
+
+  // Whatever was kept, coming back never wins a puzzle.
+  claim order == :workshop or result.round.tangle.fraction.top != 0
+
   start = Play(order)
   var play = copy start
-  for move in moves {
+  for i, move in moves {
+    invariant play.order == order and play.puzzle == start.puzzle and not play.is_moving()
+    invariant moves_of(play.round) == moves[..i] and is_unfinished(order, moves[..i])
+    invariant not play.is_over()
+
+    proof tied_in_two_parts(setup_of(start.puzzle), moves[..i + 1])
     if not play.round.tangle.allows(move) { return start }
     play.reel.jump(move, play.round.tangle)
     play.round.make(move)
@@ -54,6 +76,23 @@ pub fn Play.resumed(order: Order, moves: [Move]) -> Play {
   }
 
   play
+}
+
+// A round that a player could have left unfinished is never dropped, and its moves lead back to it.
+pub proof fn resumes_as_it_was(left: Play) {
+  require not left.is_over()
+  claim is_unfinished(left.order, moves_of(left.round))
+  claim knot_of(left.round.tangle) == start_of(left.order).after_all(moves_of(left.round))
+
+  (setup, moves) = (setup_of(left.puzzle), moves_of(left.round))
+  prove every count in 0..=moves.size {
+    start_of(left.order).after_all(moves[..count]) == knot_of(
+      if count < moves.size { left.round.steps[count].before } else { left.round.tangle }
+    )
+  } by {
+    tied_in_two_parts(setup, moves[..count])
+    prove left.reel.moves[..setup.size + count] == setup + moves[..count]
+  }
 }
 
 pub fn Play.is_over(self) -> Bool { @order.is_over(@round.tangle) }

@@ -5,9 +5,7 @@ import ./menu { Dish }
 import ./order { Order }
 import ./play { Play }
 
-pub fn open(order: Order) -> Play {
-  Play.resumed(order, kept.moves_for(order, get(name_of(order))))
-}
+pub fn open(order: Order) -> Play { kept.resume(order, get(name_of(order))) }
 
 pub fn keep(play: Play) {
   put(name_of(play.order), kept.write(play))
@@ -53,6 +51,9 @@ fn get(name: Str) -> Text {
 }
 
 fn put(name: Str, text: Str) {
+  // The scores have another key, so nothing here can harm them.
+  claim before Storage.set(_, key, _) { key.starts_with("dumpling-lines.kept.") }
+
   if Storage.set(:local, key_for(name), text) {
     _ = @refused.swap_remove(name)
   } else {
