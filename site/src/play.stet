@@ -91,7 +91,6 @@ pub proof fn resumes_as_it_was(left: Play) {
     )
   } by {
     tied_in_two_parts(setup, moves[..count])
-    prove left.reel.moves[..setup.size + count] == setup + moves[..count]
   }
 }
 

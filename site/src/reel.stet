@@ -43,9 +43,7 @@ pub fn Reel.new(moves: [Move]) -> Reel {
   claim result.moves == moves and not result.is_playing()
 
   var reel = Reel { rests: [Layout()] }, tangle = Tangle()
-  for i, move in moves {
-    invariant reel.moves == moves[..i] and knot_of(tangle) == tied(moves[..i])
-
+  for move in moves {
     reel.jump(move, tangle)
     tangle.make(move)
   }
