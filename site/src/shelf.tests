@@ -84,6 +84,7 @@ test "the special that's kept is the last one with a move, and its link has none
   tab.click("Copy the link")
   expect shows(tab, 4, 2, 3) and moves_on(tab) == 2
   expect (tab.copied() else "").ends_with("?tangle=TTT")
+  expect tab.has_text(css(".ticket"), "a friend can try it from the start")
   choose(tab, 8)
   expect moves_on(tab) == 0
   tab.visit("/?tangle=TT")

@@ -13,7 +13,7 @@ pub view Ticket() {
       :special(_) => {
         <Heading title="Tonight's special" note="Off the menu"/>
         <p>
-          "This tangle has an address of its own, so a friend can try the same one. "
+          "This puzzle has its own address, so a friend can try it from the start. "
           <button class="link" on.click={link.copy_link()}>"Copy the link"</button>
         </p>
       }
