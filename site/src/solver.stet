@@ -49,7 +49,7 @@ pub spec fn frees(moves: [Move], top: Int, bottom: Int) -> Bool {
 }
 
 // How many moves the method takes. As in Euclid's algorithm, the numbers keep getting smaller.
-spec fn distance(top: Int, bottom: Int) -> Int {
+pub spec fn distance(top: Int, bottom: Int) -> Int {
   claim result >= 0
   decreases (if top > 0 { 2 * top + 1 } else { 2 * bottom.abs() }, top.abs())
 
@@ -86,7 +86,7 @@ proof fn none_is_shorter(moves: [Move], top: Int, bottom: Int) {
 }
 
 // From x + 1 the method rotates, twists, rotates and twists, which only gets it as far as -1/x.
-proof fn needless_twist_costs_three(top: Int, bottom: Int) {
+pub proof fn needless_twist_costs_three(top: Int, bottom: Int) {
   require top > 0 and bottom > 0
   claim distance(top + bottom, bottom) == distance(top, bottom) + 3
   claim twists_to_go(top + bottom, bottom) == twists_to_go(top, bottom) + 2
