@@ -7,6 +7,7 @@ import ./hint { Hint, HintButton }
 import ./keys
 import ./market { Lanterns }
 import ./play { Play }
+import ./replay { Replay }
 import ./shelf
 import ./tug
 import ./square { Square }
@@ -26,8 +27,12 @@ claim never uses game.save_score except [game.make]
 
 // These functions' claims keep a pull to free lines, and nothing on the page goes around them.
 claim never uses tug.pull except [game.pull_tight]
-claim never uses Play.make except [game.make_and_show]
-claim never uses Play.undo except [game.undo]
+
+// A Replay moves a Play of its own, which is never pulled.
+claim never uses Play.make except [game.make_and_show, Replay.forward]
+claim never uses Play.undo except [game.undo, Replay.back]
+claim never uses Play.jump except [Play.resumed, Replay.go_to]
+claim never uses Play.cut_back except [Replay.go_to]
 
 view Page() {
   <main class="dark" on.keydown={keys.press(event)}>

@@ -28,7 +28,7 @@ pub type Play {
   // No move was made on a puzzle that was already free.
   claim @order == :workshop or every step in @round.steps { step.before.fraction.top != 0 }
 
-spec fn setup_of(puzzle: Puzzle?) -> [Move] {
+pub spec fn setup_of(puzzle: Puzzle?) -> [Move] {
   if puzzle is some(found) { found.setup } else { [] }
 }
 
@@ -70,8 +70,7 @@ pub fn Play.resumed(order: Order, moves: [Move]) -> Play {
 
     proof tied_in_two_parts(setup_of(start.puzzle), moves[..i + 1])
     if not play.round.tangle.allows(move) { return start }
-    play.reel.jump(move, play.round.tangle)
-    play.round.make(move)
+    play.jump(move)
     if play.is_over() { return start }
   }
 
@@ -127,6 +126,26 @@ pub fn Play.undo(edit self) -> Bool {
   step = @round.undo() else return false
   @reel.rewind(step.move, step.before)
   true
+}
+
+// Leaves the round as `make` would, with no film to show.
+pub fn Play.jump(edit self, move: Move) {
+  require @order.allows(move, @round.tangle)
+  claim @order == old @order and @puzzle == old @puzzle and @is_moving() == old @is_moving()
+  claim moves_of(@round) == moves_of(old @round) + [move]
+
+  @reel.jump(move, @round.tangle)
+  @round.make(move)
+}
+
+// Leaves the round at rest, as Undos would that took back every move after the first `count`.
+pub fn Play.cut_back(edit self, count: Int) {
+  require 0 <= count <= @round.steps.size
+  claim @order == old @order and @puzzle == old @puzzle and not @is_moving()
+  claim @round.steps == (old @round.steps)[..count]
+
+  @reel.cut_back((@puzzle?.setup.size else 0) + count)
+  @round.cut_back(count)
 }
 
 pub fn Play.is_moving(self) -> Bool { @reel.is_playing() }

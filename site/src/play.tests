@@ -52,3 +52,18 @@ test "moves are resumed up to 30 crossings, and dropped beyond that" {
   expect Play.resumed(:dish(:khinkali), List.filled(27, Move.twist)).round.steps.size == 27
   expect Play.resumed(:dish(:khinkali), List.filled(28, Move.twist)).round.steps.is_empty()
 }
+
+test "cutting a round back leaves it as that many Undos would, to the last bead" (
+  moves: [Move; 5],
+) {
+  count = each(0, 2, 5)
+  var undone = Play(:dish(:khinkali))
+  for move in moves { expect undone.make(move) }
+
+  var cut = copy undone
+  cut.cut_back(count)
+  for _ in count..moves.size { expect undone.undo() }
+
+  undone.skip_to_end()
+  expect not cut.is_moving() and cut.round == undone.round and cut.frame() == undone.frame()
+}

@@ -83,6 +83,16 @@ pub fn Reel.rewind(edit self, move: Move, before: Tangle) {
   @queue(film_of(move, before, @rests[@rests.size - 1]).reversed())
 }
 
+// Keeps only this many moves, with no film to show.
+pub fn Reel.cut_back(edit self, count: Int) {
+  proved require 0 <= count <= @moves.size
+  claim @moves == (old @moves)[..count] and not @is_playing()
+
+  @moves = proof_only(@moves[..count])
+  @rests.truncate(count + 1)
+  @skip_to_end()
+}
+
 fn Reel.queue(edit self, take film: List<Layout>) {
   @waiting.append(film)
   @speed = max((F64(@waiting.size) - @position) / longest_wait, 1.0)

@@ -40,3 +40,15 @@ pub fn Round.undo(edit self) -> Step? {
   @tangle = step.before
   step
 }
+
+// Takes back every step after the first `count`.
+pub fn Round.cut_back(edit self, count: Int) {
+  require 0 <= count <= @steps.size
+  claim @steps == (old @steps)[..count]
+  claim @tangle
+    == (if count < (old @steps).size { (old @steps)[count].before } else { old @tangle })
+
+  if count == @steps.size { return }
+  @tangle = @steps[count].before
+  @steps.truncate(count)
+}
