@@ -5,6 +5,7 @@ import ./controls { MoveButtons, Tools }
 import ./game
 import ./hint { Hint, HintButton }
 import ./keys
+import ./look_back { LookBack, LookBackButton }
 import ./market { Lanterns }
 import ./play { Play }
 import ./replay { Replay }
@@ -13,6 +14,7 @@ import ./tug
 import ./square { Square }
 import ./ticket { Ticket }
 import ./verdict { Verdict }
+import ./watch
 import ./workshop { Workshop }
 
 // Filming a twist or a pull takes hundreds of steps of physics, which Wasm does several times
@@ -44,12 +46,14 @@ view Page() {
     <div class="stage"><Square/></div>
     <div class="side">
       <Ticket/>
-      if game.win is some(win) and game.puzzle is some(puzzle) {
+      if watch.replay is some(replay) {
+        <LookBack replay={replay}/>
+      } else if game.win is some(win) and game.puzzle is some(puzzle) {
         <Verdict win={win} par={puzzle.par}/>
       } else {
         <MoveButtons/>
       }
-      <Tools><HintButton/></Tools>
+      <Tools><HintButton/><LookBackButton/></Tools>
       if game.order == :workshop { <Workshop/> }
       <Hint/>
       <Board/>

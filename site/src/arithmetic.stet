@@ -1,9 +1,15 @@
-// The hint's words: what each move would do to the fraction, and which one to make.
+// The words of the hint and of a look back: what each move does to the fraction, and which is best.
 import ./fraction { Fraction, Move }
 import ./knot { knot_of }
 import ./puzzle { has_rope_to_finish }
+import ./slips { Entry, total_cost }
 import ./solver { shortest_way }
 import ./tangle { Tangle }
+
+pub table title_of(move: Move) -> Str {
+  :twist  => "Twist"
+  :rotate => "Rotate"
+}
 
 // Such as "−1 ÷ (2/3) = −3/2".
 pub fn sum_for(move: Move, fraction: Fraction) -> Text {
@@ -26,11 +32,39 @@ pub fn advice_for(tangle: Tangle) -> Text {
   move = way.first() else return free_advice
   if not has_rope_to_finish(tangle) { return undo_advice }
 
-  reason = match move {
-    :twist => "Twist, since adding 1 takes a negative number up toward zero."
-    :rotate if tangle.fraction.is_infinite() => "Rotate, since no twist can change 1/0."
-    :rotate => "Rotate, since adding 1 takes a positive number away from zero."
+  "{title_of(move)}, since {reason_for(move, tangle.fraction)}. {way.size.with_noun("move", "moves")} to go."
+}
+
+// Why this move is the best one.
+fn reason_for(move: Move, fraction: Fraction) -> Str {
+  match move {
+    :twist => "adding 1 takes a negative number up toward zero"
+    :rotate if fraction.is_infinite() => "no twist can change 1/0"
+    :rotate => "adding 1 takes a positive number away from zero"
+  }
+}
+
+// `next` is the move that the list goes on with.
+pub fn comment_on_step(step: Int, fraction: Fraction, next: Entry?) -> Text {
+  when = if step == 0 { "At the start" } else { "After move {step}" }
+  place = "{when}, the fraction is {fraction.label()}"
+  if fraction.is_zero() { return "{place}, so the lines are free." }
+  entry = next else return "{place}. That's as far as you've gone."
+  if not entry.is_slip() {
+    return "{place}. Next is {title_of(entry.move)}, the best move here."
   }
 
-  "{reason} {way.size.with_noun("move", "moves")} to go."
+  better: Move = if entry.move == :twist { :rotate } else { :twist }
+  "{place}. Move {step + 1} was a slip. {title_of(better)} was better, since {reason_for(better, fraction)}."
+}
+
+pub fn sum_up_slips(entries: [Entry]) -> Text {
+  slips = entries.count(entry => entry.is_slip())
+  if slips == 0 { return "You made no slips." }
+  cost = total_cost(entries).with_noun("move", "moves")
+  if slips == 1 {
+    "You made 1 slip, which cost {cost}."
+  } else {
+    "You made {slips} slips, which cost {cost} in all."
+  }
 }

@@ -1,13 +1,10 @@
 // The buttons for playing.
 import icons { Icon }
+import ./arithmetic { title_of }
 import ./fraction { Move }
 import ./game
 import ./tangle { most_crossings }
-
-pub table title_of(move: Move) -> Str {
-  :twist  => "Twist"
-  :rotate => "Rotate"
-}
+import ./watch
 
 table effect_of(move: Move) -> Str {
   :twist  => "Swap the two carts on the right"
@@ -49,13 +46,13 @@ view Emblem(move: Move) {
 }
 
 pub view Tools(children: view()) {
-  live has_moved = not game.round.steps.is_empty()
+  live can_undo = not game.round.steps.is_empty() and not watch.is_open
 
   <div class="tools">
-    <button disabled={not @has_moved} on.click={game.undo()}>
+    <button disabled={not @can_undo} on.click={game.undo()}>
       <Icon name={icons.undo_2}/>"Undo"
     </button>
-    <button disabled={not @has_moved} on.click={game.start_over()}>
+    <button disabled={not @can_undo} on.click={game.start_over()}>
       <Icon name={icons.skip_back}/>"Start over"
     </button>
     children()

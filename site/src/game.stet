@@ -6,9 +6,11 @@ import ./link { has_link, linked_order, show_in_address }
 import ./motion { each_frame, wants_stillness }
 import ./order { Order, surprise }
 import ./play { Play, Score }
+import ./replay { Replay, can_replay }
 import ./scores { Scores }
 import ./shelf
 import ./tug
+import ./watch
 
 live saved = storage.slot("dumpling-lines.scores", Scores {})
 pub live scores = @saved.value
@@ -24,23 +26,28 @@ task mark_first_order { shelf.mark_as_open(@play) }
 
 pub live order = @play.order
 pub live puzzle = @play.puzzle
-pub live round = @play.round
+
+// During a look back, these are of the step that's shown.
+pub live round = if watch.replay is some(replay) { replay.round() } else { @play.round }
 pub live tangle = @round.tangle
-pub live frame = @play.frame()
+pub live frame = if watch.replay is some(replay) { replay.frame() } else { @play.frame() }
 pub live curves = tug.curves else Curves.of(@frame)
 pub live is_moving = @play.is_moving()
-pub live win = @play.win()
+pub live win = if watch.is_open { none } else { @play.win() }
 pub live is_declared_free = @win is not none
 
 // The only picture that isn't the moves' own is a pull, and that's only of free lines.
-tested claim tug.curves is none or (@tangle.fraction.top == 0 and not @is_moving)
+tested claim tug.curves is none
+  or (@tangle.fraction.top == 0 and not @is_moving and not watch.is_open)
 
 // The workshop is generous.
 pub live dumplings = @puzzle?.dumplings_for(@round.steps.size) else 3
 
 pub fn serve(order: Order) {
+  watch.close()
+
   // Choosing the order that's under way only goes back to it. Start over is for wiping its moves.
-  if order != @order or @order.is_over(@tangle) { begin(shelf.open(order)) }
+  if order != @order or @play.is_over() { begin(shelf.open(order)) }
   shelf.mark_as_open(@play)
   show_in_address(order)
 
@@ -51,6 +58,7 @@ pub fn serve(order: Order) {
 pub fn serve_surprise() { serve(:special(surprise(Random.below(1_000_000_000)))) }
 
 pub fn start_over() {
+  if watch.is_open { return }
   begin(Play(@order))
   shelf.keep_unless_replaced(@play)
 }
@@ -65,7 +73,7 @@ fn begin(take next: Play) {
 pub fn can_make(move: Move) -> Bool { @order.allows(move, @tangle) }
 
 pub fn make(move: Move) {
-  if not make_and_show(move) { return }
+  if watch.is_open or not make_and_show(move) { return }
   if @play.score() is some(score) { save_score(score) }
   shelf.keep(@play)
 }
@@ -83,7 +91,7 @@ fn save_score(score: Score) { @saved.change(scores => scores.record(score)) }
 pub fn undo() {
   claim after Play.undo returned true { tug.forget called }
 
-  if not @play.undo() { return }
+  if watch.is_open or not @play.undo() { return }
   show_change()
   shelf.keep_unless_replaced(@play)
 }
@@ -97,6 +105,21 @@ pub fn pull_tight() {
   claim before tug.pull(_) { last Play.win returned some(_) }
 
   if @play.win() is not none { tug.pull(Curves.of(@frame)) }
+}
+
+pub live can_look_back = not watch.is_open and can_replay(@play)
+
+pub fn look_back() {
+  watch.open(Replay.of(@play) else return)
+  @play.skip_to_end()
+  tug.forget()
+}
+
+pub fn back_to_game() {
+  watch.close()
+
+  // After a win, the verdict takes the focus.
+  if not @play.is_over() { Window.focus("look-back") }
 }
 
 task show_films {

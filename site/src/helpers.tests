@@ -41,6 +41,8 @@ pub fn corners(tab: BrowserTab) -> List<Str> {
 // The figures on the ticket, in order.
 pub fn figures(tab: BrowserTab) -> List<Text> { tab.texts(css(".ticket dd")) }
 
+pub fn total_on(tab: BrowserTab) -> Text { tab.texts(css(".total")).join("") }
+
 pub fn says_free(tab: BrowserTab) -> Bool { tab.is_visible("The lines are free!") }
 
 // Dishes are numbered from 1, as they are on the menu.

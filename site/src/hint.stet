@@ -1,7 +1,6 @@
 // The secret fraction, for a player who asks to see it.
 import icons { Icon }
-import ./arithmetic { advice_for, sum_for }
-import ./controls { title_of }
+import ./arithmetic { advice_for, sum_for, title_of }
 import ./fraction { Fraction, Move }
 import ./game
 

@@ -1,10 +1,9 @@
 import test_tabs { BrowserTab, css, open_blank_tab, open_tab, wait }
-import ./helpers { choose, figures, painted_on, play, says_free, shows }
+import ./helpers { choose, figures, painted_on, play, says_free, shows, total_on }
 
 with test_tabs
 
 fn moves_on(tab: BrowserTab) -> Int { figures(tab)[0].to_int() else panic("there's no count") }
-fn total_on(tab: BrowserTab) -> Text { tab.texts(css(".total")).join("") }
 
 // Stores moves as the page does, from a T for each twist and an R for each rotation.
 fn plant(tab: BrowserTab, name: Str, start: Str, letters: Str) {

@@ -1,0 +1,75 @@
+// The buttons and the list for looking back over a round.
+import icons { Icon }
+import ./arithmetic { comment_on_step, sum_up_slips, title_of }
+import ./game
+import ./replay { Replay, Way }
+import ./slips { Entry }
+import ./watch
+
+pub view LookBackButton() {
+  if game.can_look_back {
+    <button id="look-back" on.click={game.look_back()}>
+      <Icon name={icons.history}/>"Look back"
+    </button>
+  }
+}
+
+pub view LookBack(replay: Replay) {
+  live step = replay.step()
+  live yours = replay.yours
+  live entries: List<Entry> = replay.listed()
+
+  // At the ends these aren't disabled, since that would take the focus away from them.
+  <div class="stepper">
+    <button aria-disabled={@step == 0} on.click={watch.back()}>
+      <Icon name={icons.arrow_left}/>"Back"
+    </button>
+    <button autofocus aria-disabled={@step == @entries.size} on.click={watch.forward()}>
+      "Forward"<Icon name={icons.arrow_right}/>
+    </button>
+  </div>
+  <section class="look-back" aria-label="Looking back">
+    <p class="comment" role="status">
+      {comment_on_step(@step, game.tangle.fraction, @entries.get(@step))}
+    </p>
+    <div class="tools">
+      <button on.click={game.back_to_game()}>"Back to the game"</button>
+    </div>
+    <div class="ways" role="group" aria-label="Which moves">
+      for way in Way.all key way {
+        <button aria-pressed={way == replay.way} on.click={watch.switch_to(way)}>
+          {way.title}
+        </button>
+      }
+    </div>
+    <p class="summary">{sum_up_slips(@yours)}</p>
+    <Listing entries={@entries} step={@step}/>
+  </section>
+}
+
+view Listing(entries: [Entry], step: Int) {
+  task follow_the_step {
+    restart on step, entries
+
+    Window.reveal_row("listing", "{max(step, 1) - 1}")
+  }
+
+  <ol id="listing" aria-label="Moves">
+    for i, entry in entries key i row_height 36 {
+      <li>
+        <button
+          class.is_slip={entry.is_slip()}
+          aria-current={if i + 1 == step { "step" } else { "false" }}
+          on.click={watch.go_to(i + 1)}
+        >
+          <span class="count">"{i + 1}. "</span>
+          <span class="made">{title_of(entry.move)}</span>
+          <b>" {entry.fraction.label()} "</b>
+          if entry.is_slip() {
+            <span class="cost"><Icon name={icons.triangle_alert}/>"Slip, costs {entry.cost}"</span>
+          }
+        </button>
+      </li>
+    }
+  </ol>
+}

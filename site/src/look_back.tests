@@ -1,0 +1,186 @@
+import test_tabs { BrowserTab, css, open_tab, role, wait }
+import ./helpers { choose, figures, painted_on, play, says_free, shows, total_on }
+
+with test_tabs
+
+fn comment(tab: BrowserTab) -> Text { tab.texts(css(".comment")).join("") }
+fn summary(tab: BrowserTab) -> Text { tab.texts(css(".summary")).join("") }
+fn is_looking_back(tab: BrowserTab) -> Bool { tab.is_visible("Back to the game") }
+fn row(number: Int) -> Text { css("#listing .count", text: "{number}.") }
+
+fn slips(tab: BrowserTab) -> List<Text> {
+  costs = tab.texts(css("#listing .cost"))
+  numbers = tab.texts(css("#listing .is_slip .count"))
+  List.filled_by(costs.size, i => "{numbers[i]} {costs[i]}")
+}
+
+fn step(tab: BrowserTab, button: Str) {
+  tab.click(button)
+  wait(1.5s)
+}
+
+fn looking_back(dish: Int, moves: Str) -> BrowserTab {
+  tab = open_tab("/")
+  tab.set_frame_rate(10)
+  choose(tab, dish)
+  play(tab, moves)
+  tab.click("Look back")
+  tab
+}
+
+test "a look back lists the moves, opens just before the slip, and steps from there" {
+  tab = looking_back(5, "RTTRTRTTT")
+  expect tab.texts(css("#listing b")).join(" ") == "−1/2 1/2 3/2 −2/3 1/3 −3 −2 −1 0"
+  expect slips(tab) == ["3. Slip, costs 4"]
+    and summary(tab) == "You made 1 slip, which cost 4 moves."
+  expect shows(tab, 3, 1, 2) and figures(tab) == ["2", "5", "3"]
+  expect comment(tab)
+    == "After move 2, the fraction is 1/2. Move 3 was a slip. Rotate was better, since adding 1 takes a positive number away from zero."
+
+  step(tab, "Forward")
+  expect shows(tab, 4, 3, 2) and figures(tab) == ["3", "5", "4"]
+  expect comment(tab) == "After move 3, the fraction is 3/2. Next is Rotate, the best move here."
+  tab.click(row(6))
+  expect shows(tab, 5, -3, 1) and figures(tab) == ["6", "5", "5"]
+  expect tab.texts(css("#listing [aria-current=step] .count")) == ["6."]
+  step(tab, "Back")
+  expect shows(tab, 5, 1, 3) and figures(tab) == ["5", "5", "5"]
+}
+
+test "the shortest way can be watched to its end, and earns nothing" {
+  tab = looking_back(5, "RTTRTRTTT")
+  tab.click(row(6))
+  tab.click("Shortest way")
+  expect shows(tab, 3, 1, 2) and figures(tab) == ["2", "5", "3"] and slips(tab) == []
+  expect tab.texts(css("#listing .made")) == ["Rotate", "Twist", "Rotate", "Twist", "Twist"]
+  for (crossings, top) in [(3, -2), (4, -1), (5, 0), (5, 0)] {
+    step(tab, "Forward")
+    expect shows(tab, crossings, top, 1)
+  }
+
+  expect figures(tab) == ["5", "5", "5"] and total_on(tab) == "2 of 36 dumplings"
+  expect comment(tab) == "After move 5, the fraction is 0, so the lines are free."
+  expect not says_free(tab) and not tab.is_visible("Pull them tight")
+  expect tab.count(css(".is_happy")) == 0
+
+  tab.click("Back to the game")
+  expect tab.is_visible("It took 9 moves, but can be done in 5.") and shows(tab, 8, 0, 1)
+  expect tab.count(css(".is_happy")) > 0 and total_on(tab) == "2 of 36 dumplings"
+}
+
+test "several slips are added up, and the look back opens before the first" {
+  tab = looking_back(4, "RRTRTRTTT")
+  expect slips(tab) == ["2. Slip, costs 2", "3. Slip, costs 4"]
+  expect summary(tab) == "You made 2 slips, which cost 6 moves in all."
+  expect shows(tab, 3, -2, 1) and figures(tab) == ["1", "3", "3"]
+  expect comment(tab)
+    .ends_with("Twist was better, since adding 1 takes a negative number up toward zero.")
+
+  choose(tab, 3)
+  play(tab, "TTR")
+  tab.click("Look back")
+  expect slips(tab) == ["1. Slip, costs 1", "2. Slip, costs 1"]
+  expect shows(tab, 2, 1, 0) and figures(tab) == ["0", "1", "2"]
+  expect comment(tab)
+    == "At the start, the fraction is 1/0. Move 1 was a slip. Rotate was better, since no twist can change 1/0."
+}
+
+test "nothing is played during a look back, and a reload finds the round as it was" {
+  tab = open_tab("/")
+  tab.set_frame_rate(10)
+  choose(tab, 8)
+  tab.press("l")
+  expect not tab.is_visible("Look back") and not is_looking_back(tab)
+  play(tab, "RT")
+  tab.click("Look back")
+  step(tab, "Forward")
+  before = (figures(tab), painted_on(tab))
+  for key in ["t", "r", "u"] { tab.press(key) }
+  for cart in ["jiaozi", "bao", "wonton", "tea"] { tab.fire_event(css(".cart.{cart}"), "click") }
+
+  wait(1.5s)
+  expect (figures(tab), painted_on(tab)) == before
+  expect tab.is_disabled("Undo") and tab.is_disabled("Start over")
+
+  tab.click("Shortest way")
+  for _ in 0..7 { step(tab, "Forward") }
+
+  expect shows(tab, 8, 0, 1) and figures(tab) == ["8", "8", "8"]
+  tab.reload()
+  expect tab.is_visible("Khinkali") and tab.is_enabled("Twist") and not is_looking_back(tab)
+  expect shows(tab, 4, 2, 3) and figures(tab) == ["2", "8", "4"]
+  expect total_on(tab) == "0 of 36 dumplings"
+}
+
+test "a special can be looked back over, and the workshop can't" {
+  tab = open_tab("/?tangle=TTT")
+  play(tab, "RRR")
+  tab.click("Look back")
+  expect slips(tab) == ["2. Slip, costs 2"] and shows(tab, 3, -1, 3)
+  expect tab.address() == "/?tangle=TTT"
+  tab.click("Tie your own")
+  for key in ["t", "l"] { tab.press(key) }
+
+  expect figures(tab) == ["1", "1"] and not is_looking_back(tab) and not tab.is_visible("Look back")
+  tab.visit("/?tangle=TTT")
+  expect figures(tab) == ["3", "8", "3"]
+}
+
+test "the hint describes the step that's shown, and a move that was undone isn't listed" {
+  tab = open_tab("/")
+  choose(tab, 5)
+  for key in ["t", "u", "r", "t", "r", "l", "h", "right"] { tab.press(key) }
+
+  expect summary(tab) == "You made no slips." and tab.count(css("#listing button")) == 3
+  expect tab.is_visible(role(:img, "The fraction is −1/2"))
+  expect tab.texts(css(".trail li:not(.step)")) == ["2", "−1/2"]
+}
+
+test "a look back opens at rest and goes back at rest, with any pull put away" {
+  tab = open_tab("/")
+  tab.click("Twist")
+  if each(false, true) {
+    wait(1.5s)
+    tab.click("Pull them tight")
+    wait(5s)
+  }
+
+  tab.press("l")
+  expect shows(tab, 4, -1, 1) and tab.count(css(".feast")) == 0
+  tab.press("right")
+  tab.press(each("l", "escape"))
+  expect says_free(tab) and shows(tab, 5, 0, 1) and tab.is_focused("Pull them tight")
+}
+
+test "choosing the order that's looked back over goes by its round, and not by the step" {
+  tab = looking_back(2, "R")
+  tab.click("Shortest way")
+  tab.click(row(2))
+  choose(tab, 2)
+  expect not is_looking_back(tab) and figures(tab) == ["1", "2", "1"]
+  play(tab, "T")
+  tab.click("Look back")
+  choose(tab, 2)
+  expect not is_looking_back(tab) and not says_free(tab) and figures(tab) == ["0", "2", "1"]
+}
+
+test "a look back can be done by keyboard, and never loses the focus" {
+  tab = open_tab("/")
+  play(tab, "RR")
+  tab.press_in("Look back", "enter")
+  for _ in 0..3 {
+    expect tab.is_focused("Forward")
+    tab.press("enter")
+  }
+
+  expect comment(tab) == "After move 2, the fraction is −1. That's as far as you've gone."
+  tab.press_in("Shortest way", "enter")
+  tab.press("right")
+  expect figures(tab) == ["1", "1", "5"] and tab.is_focused("Shortest way")
+  tab.press_in("Your moves", "enter")
+  tab.press_in(css("#listing button:not(.is_slip)"), "enter")
+  tab.press("left")
+  expect figures(tab) == ["1", "1", "4"]
+  tab.press_in("Back to the game", "enter")
+  expect figures(tab) == ["2", "1", "4"] and tab.is_focused("Look back")
+}
