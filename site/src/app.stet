@@ -34,7 +34,7 @@ claim never uses tug.pull except [game.pull_tight]
 claim never uses Play.make except [game.make_and_show, Replay.forward]
 claim never uses Play.undo except [game.undo, Replay.back]
 claim never uses Play.jump except [Play.resumed, Replay.go_to]
-claim never uses Play.cut_back except [Replay.go_to]
+claim never uses Play.cut_back except [game.play_on, Replay.go_to]
 
 view Page() {
   <main class="dark" on.keydown={keys.press(event)}>

@@ -119,7 +119,16 @@ pub fn back_to_game() {
   watch.close()
 
   // After a win, the verdict takes the focus.
-  if not @play.is_over() { Window.focus("look-back") }
+  if @can_look_back and not @play.is_over() { Window.focus("look-back") }
+}
+
+pub fn play_on() {
+  replay = watch.replay else return
+  if not replay.can_play_on() { return }
+
+  @play.cut_back(replay.step())
+  shelf.keep_unless_replaced(@play)
+  back_to_game()
 }
 
 task show_films {

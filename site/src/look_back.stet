@@ -34,6 +34,9 @@ pub view LookBack(replay: Replay) {
     </p>
     <div class="tools">
       <button on.click={game.back_to_game()}>"Back to the game"</button>
+      if replay.can_play_on() {
+        <button on.click={game.play_on()}>"Play on from here"</button>
+      }
     </div>
     <div class="ways" role="group" aria-label="Which moves">
       for way in Way.all key way {

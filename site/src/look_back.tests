@@ -61,11 +61,58 @@ test "the shortest way can be watched to its end, and earns nothing" {
   expect figures(tab) == ["5", "5", "5"] and total_on(tab) == "2 of 36 dumplings"
   expect comment(tab) == "After move 5, the fraction is 0, so the lines are free."
   expect not says_free(tab) and not tab.is_visible("Pull them tight")
-  expect tab.count(css(".is_happy")) == 0
+  expect tab.count(css(".is_happy")) == 0 and not tab.is_visible("Play on from here")
 
   tab.click("Back to the game")
   expect tab.is_visible("It took 9 moves, but can be done in 5.") and shows(tab, 8, 0, 1)
   expect tab.count(css(".is_happy")) > 0 and total_on(tab) == "2 of 36 dumplings"
+}
+
+test "playing on takes back the later moves, and keeps the score until it's beaten" {
+  tab = looking_back(5, "RTTRTRTTT")
+  tab.click("Play on from here")
+  for _ in 0..2 {
+    expect not is_looking_back(tab) and shows(tab, 3, 1, 2) and figures(tab) == ["2", "5", "3"]
+    expect total_on(tab) == "2 of 36 dumplings"
+    tab.reload()
+  }
+
+  play(tab, "RTT")
+  expect says_free(tab) and total_on(tab) == "3 of 36 dumplings"
+  tab.click("Look back")
+  expect summary(tab) == "You made no slips." and shows(tab, 2, 2, 1)
+  expect figures(tab) == ["0", "5", "2"]
+}
+
+test "playing on is offered on your own moves alone, at every step but the last" {
+  tab = looking_back(5, "RTR")
+  for count in 0..=3 {
+    expect tab.is_visible("Play on from here") == (count < 3)
+    tab.click("Shortest way")
+    expect not tab.is_visible("Play on from here")
+    tab.click("Your moves")
+    tab.press("right")
+  }
+}
+
+test "playing on in one special doesn't wipe the one that has replaced it" {
+  (first, second) = (open_tab("/?tangle=TTT"), open_tab("/?tangle=TT"))
+  play(first, "RR")
+  play(second, "RTR")
+  first.click("Look back")
+  first.click("Play on from here")
+  second.reload()
+  expect figures(first)[0] == "1" and figures(second)[0] == "3"
+}
+
+test "the keys still play after playing on from the start, in the middle of a step" {
+  tab = looking_back(2, "RT")
+  for key in ["right", "left"] { tab.press(key) }
+
+  tab.press_in("Play on from here", "enter")
+  expect shows(tab, 1, 1, 1) and not tab.is_visible("Look back")
+  tab.press("r")
+  expect figures(tab) == ["1", "2", "1"]
 }
 
 test "several slips are added up, and the look back opens before the first" {

@@ -49,6 +49,8 @@ pub fn Replay.listed(self) -> [Entry] {
 // How many of the listed moves have been made.
 pub fn Replay.step(self) -> Int { @shown.round.steps.size }
 
+pub fn Replay.can_play_on(self) -> Bool { @way == :yours and @step() < @yours.size }
+
 pub fn Replay.round(self) -> read Round { @shown.round }
 pub fn Replay.frame(self) -> read Layout { @shown.frame() }
 pub fn Replay.is_moving(self) -> Bool { @shown.is_moving() }
