@@ -96,3 +96,46 @@ h1 em { color: var(--gold) }
   main > header { text-align: center }
   h1 { font-size: 1.35rem }
 }
+
+/* A page that got shorter would scroll, and shift Back and Forward. */
+.is_looking_back .hint { min-height: 10rem }
+
+/* On a phone, a look back pins the square, Back and Forward to the top of the screen. They start
+   there, so that they don't shift as the rest scrolls under them. */
+@media (width < 640px), (width < 1100px) and (orientation: portrait), (height < 500px) {
+  :root:has(.is_looking_back) { --pinned: 0px; scroll-padding-top: calc(var(--pinned) + 4rem) }
+  main.is_looking_back { padding-top: 0 }
+  .is_looking_back .lanterns { height: 0 }
+  .is_looking_back > header { position: absolute; clip-path: inset(50%) }
+  .is_looking_back .stepper, .is_looking_back .look-back { order: -1 }
+
+  .is_looking_back .stepper {
+    position: sticky;
+    top: var(--pinned);
+    z-index: 1;
+    margin: 0 -0.4rem -0.7rem;
+    padding: 0.4rem;
+    background: var(--night);
+  }
+}
+
+@media (height < 500px) {
+  main.is_looking_back { row-gap: 0 }
+}
+
+@media (width < 640px), (width < 1100px) and (orientation: portrait) {
+  :root:has(.is_looking_back) { --pinned: min(44svh, 100vw - 1.2rem) }
+  main.is_looking_back { display: block; max-width: 40rem; margin-inline: auto }
+
+  .is_looking_back > .stage {
+    position: sticky;
+    top: 0;
+    z-index: 1;
+    height: var(--pinned);
+    margin-inline: -0.4rem;
+    padding-top: 0.4rem;
+    background: var(--night);
+  }
+
+  .is_looking_back .square { height: 100% }
+}

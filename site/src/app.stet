@@ -37,7 +37,7 @@ claim never uses Play.jump except [Play.resumed, Replay.go_to]
 claim never uses Play.cut_back except [game.play_on, Replay.go_to]
 
 view Page() {
-  <main class="dark" on.keydown={keys.press(event)}>
+  <main class="dark" class.is_looking_back={watch.is_open} on.keydown={keys.press(event)}>
     <Lanterns/>
     <header id="title">
       <h1>"Untangle the " <em>"Dumpling Lines"</em></h1>

@@ -113,6 +113,7 @@ pub fn look_back() {
   watch.open(Replay.of(@play) else return)
   @play.skip_to_end()
   tug.forget()
+  Window.scroll("html", 0, 0)
 }
 
 pub fn back_to_game() {
@@ -120,6 +121,7 @@ pub fn back_to_game() {
 
   // After a win, the verdict takes the focus.
   if @can_look_back and not @play.is_over() { Window.focus("look-back") }
+  Window.scroll_into_view("square")
 }
 
 pub fn play_on() {

@@ -49,3 +49,9 @@ pub fn says_free(tab: BrowserTab) -> Bool { tab.is_visible("The lines are free!"
 pub fn choose(tab: BrowserTab, number: Int) {
   tab.click(css(".board li:nth-child({number}) button"))
 }
+
+// Stores moves as the page does, from a T for each twist and an R for each rotation.
+pub fn plant(tab: BrowserTab, name: Str, start: Str, letters: Str) {
+  moves = letters.bytes.map(letter => if letter == 'T' { `"twist"` } else { `"rotate"` }).join(",")
+  tab.store(:local, "dumpling-lines.kept.{name}", "\{\"start\":\"{start}\",\"moves\":[{moves}]}")
+}

@@ -20,6 +20,8 @@
 
 p { margin: 0; font-size: 0.9rem; line-height: 1.35 }
 .comment { min-height: 3lh }
+.tools { flex-wrap: nowrap }
+.tools button { padding-inline: 0.3rem }
 .summary { color: var(--dim) }
 .ways { display: grid; grid-template-columns: 1fr 1fr }
 
@@ -44,7 +46,8 @@ li { margin: 0 }
 li button {
   justify-content: start;
   width: 100%;
-  height: 36px;
+  height: 100%;
+  min-height: 0;
   padding: 0 0.5rem;
   border: 2px solid transparent;
   border-radius: 8px;

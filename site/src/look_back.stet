@@ -6,6 +6,8 @@ import ./replay { Replay, Way }
 import ./slips { Entry }
 import ./watch
 
+const row_pixels = 36
+
 pub view LookBackButton() {
   if game.can_look_back {
     <button id="look-back" on.click={game.look_back()}>
@@ -51,19 +53,27 @@ pub view LookBack(replay: Replay) {
 }
 
 view Listing(entries: [Entry], step: Int) {
+  var pressed: Int? = none
+
+  // Only the list is scrolled, since scrolling the page would shift Back and Forward. It holds
+  // still under a move that's been pressed.
   task follow_the_step {
     restart on step, entries
 
-    Window.reveal_row("listing", "{max(step, 1) - 1}")
+    if @pressed != step { Window.scroll("listing", 0, max(step - 2, 0) * row_pixels) }
+    @pressed = none
   }
 
   <ol id="listing" aria-label="Moves">
-    for i, entry in entries key i row_height 36 {
-      <li>
+    for i, entry in entries key i {
+      <li style.height="{row_pixels}px">
         <button
           class.is_slip={entry.is_slip()}
           aria-current={if i + 1 == step { "step" } else { "false" }}
-          on.click={watch.go_to(i + 1)}
+          on.click={
+            @pressed = i + 1
+            watch.go_to(i + 1)
+          }
         >
           <span class="count">"{i + 1}. "</span>
           <span class="made">{title_of(entry.move)}</span>

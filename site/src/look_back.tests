@@ -1,5 +1,5 @@
-import test_tabs { BrowserTab, css, open_tab, role, wait }
-import ./helpers { choose, figures, painted_on, play, says_free, shows, total_on }
+import test_tabs { BrowserTab, css, open_blank_tab, open_tab, role, wait }
+import ./helpers { choose, figures, painted_on, plant, play, says_free, shows, total_on }
 
 with test_tabs
 
@@ -230,4 +230,68 @@ test "a look back can be done by keyboard, and never loses the focus" {
   expect figures(tab) == ["1", "1", "4"]
   tab.press_in("Back to the game", "enter")
   expect figures(tab) == ["2", "1", "4"] and tab.is_focused("Look back")
+}
+
+fn is_in_sight(tab: BrowserTab, target: Str, width: Int, height: Int) -> Bool {
+  box = tab.bounding_box(target)
+  box.x >= 0.0
+    and box.y >= 0.0
+    and box.x + box.width <= F64(width)
+    and box.y + box.height <= F64(height)
+}
+
+test "on a phone, the square, Back and Forward stay in sight and in place, however long the list" {
+  set_time_limit(120s)
+  (width, height) = each((390, 700), (320, 568), (667, 375))
+  tab = open_blank_tab()
+  tab.resize(width, height)
+  tab.set_reduced_motion(true)
+  plant(tab, "shumai", "TTRTRT", "R".repeat(200))
+  tab.visit("/")
+  play(tab, "T")
+  expect tab.is_visible("It took 201 moves, but can be done in 1.")
+  tab.click("Look back")
+  expect slips(tab) == List.filled_by(100, i => "{2 * i + 1}. Slip, costs 2")
+  expect summary(tab) == "You made 100 slips, which cost 200 moves in all."
+
+  place = tab.bounding_box(css(".stepper"))
+  for (target, moves) in [
+    ("Your moves", 0), (row(100), 100), ("Hint", 100), ("Forward", 101), (row(201), 201),
+    ("Back", 200),
+  ] {
+    tab.click(target)
+    expect figures(tab)[0] == "{moves}" and tab.bounding_box(css(".stepper")) == place
+    expect [css(".square"), "Back", "Forward"].all(part => is_in_sight(tab, part, width, height))
+    expect not tab.bounding_box(css(".square")).overlaps(place)
+    expect not tab.overflows_horizontally(css("html"))
+  }
+
+  tab.click("Back to the game")
+  expect tab.bounding_box(css(".square")).y > -1.0
+}
+
+test "on a wide screen, the list follows the step, and Back and Forward don't shift" {
+  set_time_limit(120s)
+  tab = open_blank_tab()
+  tab.resize(1366, each(600, 1080))
+  tab.set_reduced_motion(true)
+  plant(tab, "shumai", "TTRTRT", "R".repeat(12))
+  tab.visit("/")
+  for key in ["h", "l"] { tab.press(key) }
+
+  tab.scroll_by("Forward", 0.0, 2000.0)
+  wait(1s)
+  (place, list) = (tab.bounding_box(css(".stepper")), tab.bounding_box(css("#listing")))
+  for number in 1..=12 {
+    tab.press("right")
+    expect tab.bounding_box(css(".stepper")) == place
+      and tab.bounding_box(row(number)).overlaps(list)
+  }
+
+  tab.scroll_by(css(".hint"), 0.0, 2000.0)
+  wait(1s)
+  lowest = tab.bounding_box(css(".stepper"))
+  for _ in 0..12 { tab.press("left") }
+
+  expect tab.bounding_box(css(".stepper")) == lowest
 }

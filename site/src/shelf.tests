@@ -1,15 +1,9 @@
 import test_tabs { BrowserTab, css, open_blank_tab, open_tab, wait }
-import ./helpers { choose, figures, painted_on, play, says_free, shows, total_on }
+import ./helpers { choose, figures, painted_on, plant, play, says_free, shows, total_on }
 
 with test_tabs
 
 fn moves_on(tab: BrowserTab) -> Int { figures(tab)[0].to_int() else panic("there's no count") }
-
-// Stores moves as the page does, from a T for each twist and an R for each rotation.
-fn plant(tab: BrowserTab, name: Str, start: Str, letters: Str) {
-  moves = letters.bytes.map(letter => if letter == 'T' { `"twist"` } else { `"rotate"` }).join(",")
-  tab.store(:local, "dumpling-lines.kept.{name}", "\{\"start\":\"{start}\",\"moves\":[{moves}]}")
-}
 
 test "a round is as it was left, and its moves can be undone and count toward the score" {
   tab = open_tab("/")
