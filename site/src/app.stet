@@ -1,7 +1,7 @@
 import site
 import widgets/toasts
 import ./board { Board }
-import ./controls { MoveButtons, Tools }
+import ./controls { LostNotice, MoveButtons, Tools }
 import ./game
 import ./hint { Hint, HintButton }
 import ./keys
@@ -43,6 +43,7 @@ view Page() {
       <h1>"Untangle the " <em>"Dumpling Lines"</em></h1>
       <p>"Make two separate lines, left to right, in few moves."</p>
     </header>
+    <LostNotice/>
     <div class="stage"><Square/></div>
     <div class="side">
       <Ticket/>

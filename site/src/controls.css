@@ -34,6 +34,19 @@
 .move b { justify-self: start; font: 700 1.5rem var(--font-heading) }
 .move small { grid-area: effect; color: inherit; font-size: 0.82rem; line-height: 1.2 }
 
+.lost {
+  position: fixed;
+  inset: 0.2rem 0.6rem auto;
+  z-index: 1;
+  display: flex;
+  justify-content: center;
+  font-size: 0.9rem;
+  text-align: center;
+  pointer-events: none;
+}
+
+.lost p { padding-block: 0.2rem; border: 1px solid #ff9a85 }
+
 /* On a small screen, the buttons have to fit in beside the square or under it. */
 @media (width < 640px), (height < 780px) {
   .move { row-gap: 0; min-height: 3.6rem }

@@ -36,6 +36,17 @@ pub view MoveButtons() {
   }
 }
 
+// It hangs at the top of the screen, where it shifts nothing, and is seen on a phone too.
+pub view LostNotice() {
+  <div class="lost" aria-live="polite">
+    if game.is_lost and not watch.is_open {
+      <p class="notice">
+        "This round can't be won with the rope that's left. Use Undo, or Look back to see why."
+      </p>
+    }
+  </div>
+}
+
 view Emblem(move: Move) {
   <svg viewBox="0 0 40 40" aria-hidden="true">
     match move {

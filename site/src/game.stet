@@ -34,6 +34,7 @@ pub live frame = if watch.replay is some(replay) { replay.frame() } else { @play
 pub live curves = tug.curves else Curves.of(@frame)
 pub live is_moving = @play.is_moving()
 pub live win = if watch.is_open { none } else { @play.win() }
+pub live is_lost = @play.is_lost()
 pub live is_declared_free = @win is not none
 
 // The only picture that isn't the moves' own is a pull, and that's only of free lines.

@@ -31,6 +31,10 @@ view Explanation() {
   </ul>
   <p>"Use the buttons, or tap a cart: one on the right to twist, or one on the left to rotate."</p>
   <p>"Unfinished tangles are kept in this browser, so you can leave one and come back to it."</p>
+  <p>
+    <b>"Look back"</b>" steps through your moves, marks the slips that cost you extra ones, and shows the shortest way. "
+    "Watching is free, and you can play on from any earlier step of your own."
+  </p>
   <h3>"The secret fraction"</h3>
   <p>
     "John Conway found that every such tangle has a fraction. Two separate lines, running left to right, are 0. "

@@ -47,7 +47,12 @@ pub view LookBack(replay: Replay) {
         </button>
       }
     </div>
-    <p class="summary">{sum_up_slips(@yours)}</p>
+    <p class="summary">
+      {sum_up_slips(@yours)}
+      if replay.lost_at is some(number) {
+        " From your move {number} on, the round can't be won with the rope that's left."
+      }
+    </p>
     <Listing entries={@entries} step={@step}/>
   </section>
 }

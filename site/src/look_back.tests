@@ -232,6 +232,52 @@ test "a look back can be done by keyboard, and never loses the focus" {
   expect figures(tab) == ["2", "1", "4"] and tab.is_focused("Look back")
 }
 
+fn warns(tab: BrowserTab) -> Bool {
+  tab.is_visible(
+    "This round can't be won with the rope that's left. Use Undo, or Look back to see why."
+  )
+}
+
+test "a round that can't be won says so until it can, and its look back says since when" {
+  tab = open_tab("/")
+  tab.set_frame_rate(10)
+  choose(tab, 12)
+  play(tab, "TTTT")
+  expect shows(tab, 13, 65, 19) and not warns(tab)
+  tab.click("Twist")
+  expect warns(tab) and tab.is_enabled("Twist") and tab.is_enabled("Rotate")
+  tab.reload()
+  expect shows(tab, 14, 84, 19) and warns(tab)
+  choose(tab, 1)
+  expect not warns(tab)
+  choose(tab, 12)
+  expect warns(tab)
+
+  tab.click("Look back")
+  expect slips(tab) == List.filled_by(4, i => "{i + 2}. Slip, costs 4")
+  expect summary(tab)
+    == "You made 4 slips, which cost 16 moves in all. From your move 5 on, the round can't be won with the rope that's left."
+  expect shows(tab, 10, 8, 19) and not warns(tab)
+  tab.click("Back to the game")
+  expect warns(tab)
+  tab.click("Undo")
+  expect not warns(tab)
+
+  play(tab, "TRT")
+  tab.click("Look back")
+  expect summary(tab).contains("From your move 5 on")
+}
+
+test "a special can be lost too, but the workshop has nothing to win" {
+  tab = open_tab("/?tangle=" + "T".repeat(10))
+  tab.click("Twist")
+  expect warns(tab)
+  tab.click("Tie your own")
+  for _ in 0..11 { tab.click("Twist") }
+
+  expect tab.has_text(css(".workshop"), "isn't enough rope") and not warns(tab)
+}
+
 fn is_in_sight(tab: BrowserTab, target: Str, width: Int, height: Int) -> Bool {
   box = tab.bounding_box(target)
   box.x >= 0.0
@@ -294,4 +340,28 @@ test "on a wide screen, the list follows the step, and Back and Forward don't sh
   for _ in 0..12 { tab.press("left") }
 
   expect tab.bounding_box(css(".stepper")) == lowest
+}
+
+test "the warning is in sight with the move buttons, and neither covers nor shifts them" {
+  set_time_limit(120s)
+  (width, height) = each((320, 568), (390, 700), (667, 375), (1366, 700))
+  tab = open_blank_tab()
+  tab.resize(width, height)
+  tab.set_reduced_motion(true)
+  tab.visit("/")
+  choose(tab, 12)
+  play(tab, "TTTT")
+  place = tab.bounding_box(css(".moves"))
+  tab.click("Twist")
+  expect tab.bounding_box(css(".moves")) == place
+    and is_in_sight(tab, css(".lost p"), width, height)
+  expect not tab.bounding_box(css(".lost p")).overlaps(place)
+}
+
+test "the help explains looking back, and closing it doesn't end a look back" {
+  tab = looking_back(1, "R")
+  tab.click("Help")
+  expect tab.has_text(css("dialog"), "marks the slips")
+  tab.press("escape")
+  expect tab.count(css("dialog")) == 0 and is_looking_back(tab)
 }

@@ -6,7 +6,7 @@ import ./layout { Layout }
 import ./menu { Dish }
 import ./order { Order, start_of }
 import ./pins { pins_for, pins_of }
-import ./puzzle { Puzzle }
+import ./puzzle { Puzzle, has_rope_to_finish }
 import ./reel { Reel }
 import ./round { Round }
 import ./tangle { Tangle }
@@ -94,6 +94,19 @@ pub proof fn resumes_as_it_was(left: Play) {
 }
 
 pub fn Play.is_over(self) -> Bool { @order.is_over(@round.tangle) }
+
+// Whether it's a puzzle that no moves could free with the rope that's left.
+pub fn Play.is_lost(self) -> Bool {
+  claim result == (@order != :workshop and not knot_of(@round.tangle).can_be_freed())
+
+  @order != :workshop and not has_rope_to_finish(@round.tangle)
+}
+
+// The number of the move that lost it.
+pub fn Play.lost_at(self) -> Int? {
+  if not @is_lost() { return none }
+  @round.steps.partition_point(step => has_rope_to_finish(step.before))
+}
 
 // Returns false if the move isn't allowed.
 pub fn Play.make(edit self, move: Move) -> Bool {

@@ -17,6 +17,8 @@ pub type Replay {
   pub readonly yours: List<Entry>,
   pub readonly shortest: List<Entry>,
   pub readonly way: Way,
+  // This is the move after which the round couldn't be won, if there was one.
+  pub readonly lost_at: Int?,
   shown: Play,
 }
   claim is_true_list(@yours, setup_of(@shown.puzzle))
@@ -37,7 +39,7 @@ pub fn Replay.of(play: Play) -> Replay? {
   yours = list_moves(puzzle, play.round.steps.map(step => step.move))
   first_slip = yours.find_where(entry => entry.is_slip())
   shortest = list_moves(puzzle, shortest_way(puzzle.start.fraction))
-  var replay = Replay { yours, shortest, way: :yours, shown: Play(play.order) }
+  var replay = Replay { yours, shortest, way: :yours, lost_at: play.lost_at(), shown: Play(play.order) }
   replay.go_to(first_slip else 0)
   replay
 }
