@@ -27,6 +27,18 @@ claim never uses Storage.set except [game.save_score, shelf.put]
 // Only a move saves a score, so opening a round can't.
 claim never uses game.save_score except [game.make]
 
+// Only watching keeps nothing. Of these, a move, an Undo and Start over do nothing in a look back.
+claim never uses shelf.put except [
+  game.make,
+  game.undo,
+  game.start_over,
+  game.play_on,
+  game.serve,
+  game.mark_first_order,
+]
+
+claim never uses game.begin except [game.serve, game.start_over]
+
 // These functions' claims keep a pull to free lines, and nothing on the page goes around them.
 claim never uses tug.pull except [game.pull_tight]
 

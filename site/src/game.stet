@@ -59,6 +59,8 @@ pub fn serve(order: Order) {
 pub fn serve_surprise() { serve(:special(surprise(Random.below(1_000_000_000)))) }
 
 pub fn start_over() {
+  claim if old watch.is_open { begin never called and shelf.put never called }
+
   if watch.is_open { return }
   begin(Play(@order))
   shelf.keep_unless_replaced(@play)
@@ -74,15 +76,16 @@ fn begin(take next: Play) {
 pub fn can_make(move: Move) -> Bool { @order.allows(move, @tangle) }
 
 pub fn make(move: Move) {
-  if watch.is_open or not make_and_show(move) { return }
+  if not make_and_show(move) { return }
   if @play.score() is some(score) { save_score(score) }
   shelf.keep(@play)
 }
 
 fn make_and_show(move: Move) -> Bool {
   claim after Play.make returned true { tug.forget called }
+  claim if old watch.is_open { not result and Play.make never called }
 
-  if not @play.make(move) { return false }
+  if watch.is_open or not @play.make(move) { return false }
   show_change()
   true
 }
@@ -91,6 +94,7 @@ fn save_score(score: Score) { @saved.change(scores => scores.record(score)) }
 
 pub fn undo() {
   claim after Play.undo returned true { tug.forget called }
+  claim if old watch.is_open { Play.undo never called and shelf.put never called }
 
   if watch.is_open or not @play.undo() { return }
   show_change()
@@ -126,6 +130,8 @@ pub fn back_to_game() {
 }
 
 pub fn play_on() {
+  claim before Play.cut_back { last Replay.can_play_on returned true }
+
   replay = watch.replay else return
   if not replay.can_play_on() { return }
 

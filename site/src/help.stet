@@ -32,7 +32,8 @@ view Explanation() {
   <p>"Use the buttons, or tap a cart: one on the right to twist, or one on the left to rotate."</p>
   <p>"Unfinished tangles are kept in this browser, so you can leave one and come back to it."</p>
   <p>
-    <b>"Look back"</b>" steps through your moves, marks the slips that cost you extra ones, and shows the shortest way. "
+    <b>"Look back"</b>
+    " steps through your moves, marks the slips that cost you extra ones, and shows the shortest way. "
     "Watching is free, and you can play on from any earlier step of your own."
   </p>
   <h3>"The secret fraction"</h3>

@@ -1,12 +1,12 @@
 // A look back over a round. It steps through a Play of its own, and gives out neither a Score nor a
 // Win.
-import ./knot { knot_of, tied }
+import ./knot { Knot, knot_of, tied, tied_in_two_parts }
 import ./layout { Layout }
 import ./pins { pins_for, pins_of }
 import ./play { Play, moves_of, setup_of }
 import ./round { Round }
-import ./slips { Entry, is_true_list, list_moves, moves_listed, to_go, total_cost }
-import ./solver { shortest_way }
+import ./slips { Entry, cost_in_all, is_true_list, list_moves, moves_listed, to_go }
+import ./solver { frees_the_knot, shortest_way }
 
 pub table Way | title: Str {
   yours       | "Your moves"
@@ -23,8 +23,26 @@ pub type Replay {
 }
   claim is_true_list(@yours, setup_of(@shown.puzzle))
   claim is_true_list(@shortest, setup_of(@shown.puzzle))
+  // The shortest way frees the puzzle in its fewest possible moves.
+  claim @shown.puzzle is some(puzzle) and @shortest.size == puzzle.par
+  claim tied(setup_of(@shown.puzzle) + moves_listed(@shortest)).top == 0
   // What's shown is the start of the way that's listed.
   claim @step() <= @listed().size and moves_of(@shown.round) == moves_listed(@listed())[..@step()]
+
+// What the listed moves tie, up to the step that's shown.
+spec fn Replay.knot(self) -> Knot {
+  tied(setup_of(@shown.puzzle) + moves_listed(@listed())[..@step()])
+}
+
+spec fn Replay.is_of_same_round(self, other: Replay) -> Bool {
+  @shown.puzzle == other.shown.puzzle and @yours == other.yours and @shortest == other.shortest
+}
+
+spec fn Replay.ways_agree_for(self, count: Int) -> Bool {
+  count <= @yours.size
+    and count <= @shortest.size
+    and every i in 0..count { @yours[i].move == @shortest[i].move }
+}
 
 // The workshop has no slips, so only a puzzle that has a move can be looked back over.
 pub fn can_replay(play: Play) -> Bool {
@@ -33,13 +51,35 @@ pub fn can_replay(play: Play) -> Bool {
 
 // Opens at rest just before the first slip, or at the start if there's none.
 pub fn Replay.of(play: Play) -> Replay? {
-  puzzle = try play.puzzle
+  claim (result is none) == (play.order == :workshop or play.round.steps.is_empty())
+  claim if result is some(replay) {
+    replay.shown.order == play.order
+      and moves_listed(replay.yours) == moves_of(play.round)
+      and replay.way == :yours
+      and not replay.is_moving()
+      and replay.step() == (replay.yours.find_where(entry => entry.cost != 0) else 0)
+  }
+
+  // The slips account for every move beyond the fewest possible.
+  claim if result is some(replay) and play.puzzle is some(puzzle) {
+    cost_in_all(replay.yours)
+      == play.round.steps.size + to_go(knot_of(play.round.tangle)) - puzzle.par
+  }
+
   if not can_replay(play) { return none }
+  shown = Play(play.order)
+  puzzle = try shown.puzzle
+  proof tied_in_two_parts(puzzle.setup, moves_of(play.round))
+  proof tied_in_two_parts(setup_of(play.puzzle), moves_of(play.round))
 
   yours = list_moves(puzzle, play.round.steps.map(step => step.move))
   first_slip = yours.find_where(entry => entry.is_slip())
-  shortest = list_moves(puzzle, shortest_way(puzzle.start.fraction))
-  var replay = Replay { yours, shortest, way: :yours, lost_at: play.lost_at(), shown: Play(play.order) }
+  way = shortest_way(puzzle.start.fraction)
+  proof frees_the_knot(way, knot_of(puzzle.start))
+  proof tied_in_two_parts(puzzle.setup, way)
+  shortest = list_moves(puzzle, way)
+  var replay = Replay { yours, shortest, way: :yours, lost_at: play.lost_at(), shown }
+
   replay.go_to(first_slip else 0)
   replay
 }
@@ -53,22 +93,42 @@ pub fn Replay.step(self) -> Int { @shown.round.steps.size }
 
 pub fn Replay.can_play_on(self) -> Bool { @way == :yours and @step() < @yours.size }
 
-pub fn Replay.round(self) -> read Round { @shown.round }
-pub fn Replay.frame(self) -> read Layout { @shown.frame() }
+pub fn Replay.round(self) -> read Round {
+  claim knot_of(result.tangle) == @knot() and result.steps.size == @step()
+
+  @shown.round
+}
+
+pub fn Replay.frame(self) -> read Layout {
+  claim if not @is_moving() { pins_of(result) == pins_for(@knot().crossings) }
+
+  @shown.frame()
+}
+
 pub fn Replay.is_moving(self) -> Bool { @shown.is_moving() }
 pub fn Replay.advance(edit self, seconds: F64) { @shown.advance(seconds) }
 pub fn Replay.skip_to_end(edit self) { @shown.skip_to_end() }
 
 pub fn Replay.forward(edit self) {
+  claim @step() == min(old @step() + 1, @listed().size)
+  claim @way == old @way and @is_of_same_round(old self)
+
   next = @listed().get(@step()) else return
   if not @shown.make(next.move) { panic("a listed move was refused") }
 }
 
-pub fn Replay.back(edit self) { _ = @shown.undo() }
+pub fn Replay.back(edit self) {
+  claim @step() == max(old @step() - 1, 0)
+  claim @way == old @way and @is_of_same_round(old self)
+
+  _ = @shown.undo()
+}
 
 // Goes straight there, with no film.
 pub fn Replay.go_to(edit self, step: Int) {
   require 0 <= step <= @listed().size
+  claim @step() == step and not @is_moving()
+  claim @way == old @way and @is_of_same_round(old self) and @shown.order == old @shown.order
 
   @shown.cut_back(min(step, @step()))
   while @step() < step { @shown.jump(@listed()[@step()].move) }
@@ -76,6 +136,14 @@ pub fn Replay.go_to(edit self, step: Int) {
 
 // Goes back to the last step that the two ways share, if it's past that.
 pub fn Replay.switch_to(edit self, way: Way) {
+  claim @way == way and @is_of_same_round(old self)
+  claim if way == old @way { @step() == old @step() }
+  claim if way != old @way {
+    @step() <= old @step()
+      and @ways_agree_for(@step())
+      and (@step() == old @step() or not @ways_agree_for(@step() + 1))
+  }
+
   if way == @way { return }
 
   var shared = 0

@@ -1,5 +1,6 @@
 import ./menu { Dish }
 import ./order { Order }
+import ./puzzle { Puzzle }
 
 fn played(order: Order, letters: Str) -> Play {
   var play = Play(order)
@@ -72,4 +73,15 @@ test "however a step is reached, it's the round that was played up to there, to 
   var at_rest = played(:dish(:momo), "RRTRT".first_bytes(step))
   at_rest.skip_to_end()
   expect replay.round() == at_rest.round and replay.frame() == at_rest.frame()
+}
+
+test "the shortest way can be stepped to its end, even where it takes all the rope" {
+  set_time_limit(120s)
+  word = each(Dish.zongzi.word, "TTTTTTTTTT", "R" + "T".repeat(30))
+  puzzle = Puzzle.read(word) else panic("that isn't a puzzle")
+  var replay = Replay.of(played(:special(puzzle), "R")) else panic("there's no look back")
+  replay.switch_to(:shortest)
+  for _ in 0..puzzle.par { replay.forward() }
+
+  expect replay.step() == puzzle.par and replay.round().tangle.is_free()
 }
