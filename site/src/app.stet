@@ -37,6 +37,7 @@ claim never uses shelf.put except [
   game.mark_first_order,
 ]
 
+// Nothing else puts another round in place of the player's.
 claim never uses game.begin except [game.serve, game.start_over]
 
 // These functions' claims keep a pull to free lines, and nothing on the page goes around them.

@@ -66,6 +66,7 @@ fn cost_of(move: Move, before: Fraction) -> Int {
     :twist if before.is_infinite() => 1
     :twist if before.is_zero() => 3
     :twist => {
+      // It takes one move, and leaves three more to go than before.
       proof needless_twist_costs_three(before.top, before.bottom)
       4
     }
