@@ -37,7 +37,10 @@ test "a look back lists the moves, opens just before the slip, and steps from th
   expect comment(tab)
     == "After move 2, the fraction is 1/2. Move 3 was a slip. Rotate was better, since adding 1 takes a positive number away from zero."
 
-  step(tab, "Forward")
+  // The twist's film starts from the crossings as they were.
+  tab.click("Forward")
+  expect shows(tab, 3, 1, 2)
+  wait(1.5s)
   expect shows(tab, 4, 3, 2) and figures(tab) == ["3", "5", "4"]
   expect comment(tab) == "After move 3, the fraction is 3/2. Next is Rotate, the best move here."
   tab.click(row(6))
@@ -143,7 +146,7 @@ test "nothing is played during a look back, and a reload finds the round as it w
   step(tab, "Forward")
   before = (figures(tab), painted_on(tab))
   for key in ["t", "r", "u"] { tab.press(key) }
-  for cart in ["jiaozi", "bao", "wonton", "tea"] { tab.fire_event(css(".cart.{cart}"), "click") }
+  for cart in ["jiaozi", "bao", "wonton", "tea"] { tab.click(css(".cart.{cart}")) }
 
   wait(1.5s)
   expect (figures(tab), painted_on(tab)) == before
