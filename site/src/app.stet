@@ -7,6 +7,7 @@ import ./hint { Hint, HintButton }
 import ./keys
 import ./look_back { LookBack, LookBackButton }
 import ./market { Lanterns }
+import ./number_box { NumberBox }
 import ./play { Play }
 import ./replay { Replay }
 import ./shelf
@@ -33,12 +34,13 @@ claim never uses shelf.put except [
   game.undo,
   game.start_over,
   game.play_on,
+  game.tie,
   game.serve,
   game.mark_first_order,
 ]
 
 // Nothing else puts another round in place of the player's.
-claim never uses game.begin except [game.serve, game.start_over]
+claim never uses game.begin except [game.serve, game.start_over, game.tie]
 
 // These functions' claims keep a pull to free lines, and nothing on the page goes around them.
 claim never uses tug.pull except [game.pull_tight]
@@ -68,7 +70,10 @@ view Page() {
         <MoveButtons/>
       }
       <Tools><HintButton/><LookBackButton/></Tools>
-      if game.order == :workshop { <Workshop/> }
+      if game.order == :workshop {
+        <Workshop/>
+        <NumberBox/>
+      }
       <Hint/>
       <Board/>
     </div>

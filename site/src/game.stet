@@ -4,8 +4,10 @@ import ./curve { Curves }
 import ./fraction { Move }
 import ./link { has_link, linked_order, show_in_address }
 import ./motion { each_frame, wants_stillness }
+import ./number { Number }
 import ./order { Order, surprise }
 import ./play { Play, Score }
+import ./recipe { recipe_for }
 import ./replay { Replay, can_replay }
 import ./scores { Scores }
 import ./shelf
@@ -64,6 +66,18 @@ pub fn start_over() {
   if watch.is_open { return }
   begin(Play(@order))
   shelf.keep_unless_replaced(@play)
+}
+
+pub type Refusal = not_a_number | not_enough_rope
+
+// Replaces the workshop's moves with the fewest that tie this number, or says why it can't.
+pub fn tie(text: Str) -> Refusal? {
+  if @order != :workshop { return none }
+  number = Number.read(text) else return :not_a_number
+  moves = recipe_for(number) else return :not_enough_rope
+  begin(Play.resumed(:workshop, moves))
+  shelf.keep(@play)
+  none
 }
 
 fn begin(take next: Play) {

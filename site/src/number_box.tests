@@ -1,0 +1,154 @@
+import test_tabs { BrowserTab, css, open_tab, role, wait }
+import ./helpers { choose, figures, painted_on, play, shows, total_on }
+
+with test_tabs
+
+const box = "Tie a number"
+const what_to_type = "Type a whole number, a fraction or a decimal, such as 4, −3/5 or 2.25."
+const no_rope = "There isn't enough rope. That number needs more than 30 crossings."
+
+fn open_workshop() -> BrowserTab {
+  tab = open_tab("/")
+  tab.set_frame_rate(4)
+  tab.click("Tie your own")
+  tab.click("Hint")
+  tab
+}
+
+fn tie(tab: BrowserTab, text: Str) {
+  tab.type(box, text)
+  tab.click("Tie it")
+}
+
+fn hints(tab: BrowserTab, fraction: Str) -> Bool {
+  tab.is_visible(role(:img, "The fraction is {fraction}"))
+}
+
+fn message_on(tab: BrowserTab) -> Text { tab.texts(css(".number-box .notice")).join("") }
+
+fn kept_in(tab: BrowserTab) -> Text? { tab.stored(:local, "dumpling-lines.kept.workshop") }
+
+test "3/5 is tied at rest by ordinary moves, which are kept and can be undone" {
+  tab = open_workshop()
+  tie(tab, "3/5")
+  expect figures(tab) == ["8", "6"] and hints(tab, "3/5") and shows(tab, 6, 3, 5)
+  expect tab.is_visible("It would take 7 moves to undo.") and tab.value(box) == ""
+  expect kept_in(tab)
+    == `{"start":"","moves":["twist","twist","rotate","twist","twist","twist","rotate","twist"]}`
+
+  tied = painted_on(tab)
+  tab.reload()
+  tab.click("Hint")
+  expect figures(tab) == ["8", "6"] and hints(tab, "3/5") and painted_on(tab) == tied
+  expect tab.is_visible("It would take 7 moves to undo.")
+  tab.click("Undo")
+  wait(1.5s)
+  expect figures(tab) == ["7", "5"] and hints(tab, "−2/5") and shows(tab, 5, -2, 5)
+}
+
+test "a number replaces the moves that were there" {
+  tab = open_workshop()
+  play(tab, "TTT")
+  for text in ["6/4", "1.5"] {
+    tie(tab, text)
+    expect figures(tab) == ["5", "4"] and hints(tab, "3/2") and shows(tab, 4, 3, 2)
+  }
+
+  for _ in 0..5 { tab.click("Undo") }
+
+  wait(2s)
+  expect figures(tab) == ["0", "0"] and shows(tab, 0, 0, 1) and tab.is_disabled("Undo")
+}
+
+test "Enter ties a negative number, which can be made a puzzle" {
+  tab = open_workshop()
+  tab.type(box, each(" -3/7 ", "−3/7"))
+  tab.press("enter")
+  expect figures(tab) == ["10", "7"] and shows(tab, 7, -3, 7) and tab.is_focused(box)
+  tab.click("Make it a puzzle")
+  expect tab.address() == "/?tangle=TTRTTRTTTR" and figures(tab) == ["0", "9", "7"]
+  expect not tab.is_visible(box) and not tab.is_visible("Tie it")
+}
+
+test "decimals, 1/0 and 0 can be tied" {
+  tab = open_workshop()
+  tie(tab, "2.25")
+  expect figures(tab) == ["12", "9"] and hints(tab, "9/4") and shows(tab, 9, 9, 4)
+  tie(tab, "-0.5")
+  expect figures(tab) == ["3", "2"] and hints(tab, "−1/2") and shows(tab, 2, -1, 2)
+  tie(tab, "1/0")
+  expect figures(tab) == ["1", "0"] and shows(tab, 0, 1, 0)
+  expect not tab.screen().contains("lines are free")
+  tie(tab, "0")
+  expect figures(tab) == ["0", "0"] and tab.is_visible("The lines are free.")
+}
+
+test "30 takes all the rope, and a number that needs more changes nothing" {
+  set_time_limit(120s)
+  tab = open_workshop()
+  tie(tab, "30")
+  expect figures(tab) == ["30", "30"] and tab.is_disabled("Twist")
+  expect not tab.is_visible("Make it a puzzle")
+
+  kept = kept_in(tab)
+  for text in ["31", "-30"] {
+    tie(tab, text)
+    expect message_on(tab) == no_rope and tab.value(box) == text
+    expect figures(tab) == ["30", "30"] and hints(tab, "30") and kept_in(tab) == kept
+  }
+
+  // A Twist that's refused doesn't change the tangle.
+  tab.press("t")
+  expect message_on(tab) == no_rope
+  tab.reload()
+  expect figures(tab) == ["30", "30"] and shows(tab, 30, 30, 1)
+}
+
+test "typing sets off no keys, and what isn't a number stays to be corrected" {
+  tab = open_workshop()
+  if each(false, true) { tab.click("Hint") }
+  hint_count = tab.count(css(".hint"))
+  tie(tab, "2")
+  tab.focus(box)
+  for key in "three".chars { tab.press("{key}") }
+
+  expect tab.count(css(".hint")) == hint_count and figures(tab) == ["2", "2"]
+  tab.click("Tie it")
+  expect message_on(tab) == what_to_type and tab.value(box) == "three"
+  for text in ["1/2/3", "1 1/2", "null", "0/0", ""] {
+    tab.type(box, text)
+    expect message_on(tab) == ""
+    tab.click("Tie it")
+    expect message_on(tab) == what_to_type and tab.value(box) == text and figures(tab) == ["2", "2"]
+  }
+
+  play(tab, "T")
+  expect message_on(tab) == "" and shows(tab, 3, 3, 1)
+}
+
+test "a message outlasts a film, goes when the tangle changes, and doesn't come back with it" {
+  tab = open_workshop()
+  tab.click("Twist")
+  tie(tab, "31")
+  wait(2s)
+  expect message_on(tab) == no_rope
+  (change, reversal) = each(("Rotate", "Undo"), ("Undo", "Twist"), ("Start over", "Twist"))
+  for button in [change, reversal] {
+    tab.click(button)
+    expect message_on(tab) == "" and tab.value(box) == "31"
+  }
+}
+
+test "a number puts away a film or a pull, and a refusal doesn't" {
+  tab = open_workshop()
+  tab.click("Twist")
+  tie(tab, "-0.5")
+  expect shows(tab, 2, -1, 2)
+  play(tab, "TRTT")
+  tab.click("Pull them tight")
+  wait(1s)
+  tie(tab, "31")
+  expect tab.is_visible("Put them back")
+  tie(tab, "3/5")
+  expect shows(tab, 6, 3, 5) and not tab.is_visible("Put them back")
+}
