@@ -36,6 +36,11 @@ view Explanation() {
     " steps through your moves, marks the slips that cost you extra ones, and shows the shortest way. "
     "Watching is free, and you can play on from any earlier step of your own."
   </p>
+  <p>
+    <b>"Tie a number"</b>
+    ", under “Tie your own”, makes the tangle for a whole number, a fraction or a decimal, such as 4, −3/5 or 2.25. "
+    "It replaces your moves there with the fewest that tie it."
+  </p>
   <h3>"The secret fraction"</h3>
   <p>
     "John Conway found that every such tangle has a fraction. Two separate lines, running left to right, are 0. "

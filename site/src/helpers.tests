@@ -45,6 +45,11 @@ pub fn total_on(tab: BrowserTab) -> Text { tab.texts(css(".total")).join("") }
 
 pub fn says_free(tab: BrowserTab) -> Bool { tab.is_visible("The lines are free!") }
 
+pub fn is_in_sight(tab: BrowserTab, target: Str, height: Int) -> Bool {
+  box = tab.bounding_box(target)
+  box.y > -1.0 and box.y + box.height < F64(height) + 1.0
+}
+
 // Dishes are numbered from 1, as they are on the menu.
 pub fn choose(tab: BrowserTab, number: Int) {
   tab.click(css(".board li:nth-child({number}) button"))

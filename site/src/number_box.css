@@ -2,6 +2,15 @@
 .tools { flex-wrap: nowrap; align-items: center }
 label { font-size: 0.9rem; white-space: nowrap }
 
-/* A phone zooms in on a field whose text is smaller than this. */
-input { flex: 2; min-width: 0; height: 2.6rem; font-size: max(1rem, 16px) }
+input {
+  flex: 2;
+  min-width: 0;
+  height: 2.6rem;
+  background: var(--night);
+  color: var(--cream);
+
+  /* A phone zooms in on a field whose text is smaller than this. */
+  font-size: max(1rem, 16px);
+}
+
 p { font-size: 0.9rem }

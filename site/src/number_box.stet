@@ -8,16 +8,19 @@ pub view NumberBox() {
   var refusal: Refusal? = none
 
   task forget_refusal {
-    restart on @text, game.tangle
+    restart on game.tangle
 
     @refusal = none
   }
 
   fn tie() {
     @refusal = game.tie(@text)
-    if @refusal is not none { return }
-    @text = ""
-    show_square()
+    if @refusal is none {
+      @text = ""
+      show_square()
+    } else {
+      Window.scroll_into_view("refusal")
+    }
   }
 
   <form class="number-box" on.submit={tie()}>
@@ -26,13 +29,14 @@ pub view NumberBox() {
       // It has no inputmode, since a phone's number pads can lack the minus or the slash.
       <input
         id="number"
-        placeholder="3/5"
+        placeholder="such as 3/5"
         autocomplete="off"
         autocapitalize="off"
         spellcheck="false"
         aria-invalid={@refusal is not none}
         aria-describedby={if @refusal is none { none } else { "refusal" }}
         value={edit @text}
+        on.input={@refusal = none}
       />
       <button>"Tie it"</button>
     </div>

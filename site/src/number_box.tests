@@ -1,5 +1,5 @@
 import test_tabs { BrowserTab, css, open_tab, role, wait }
-import ./helpers { choose, figures, painted_on, play, shows, total_on }
+import ./helpers { choose, figures, is_in_sight, painted_on, play, shows, total_on }
 
 with test_tabs
 
@@ -151,4 +151,49 @@ test "a number puts away a film or a pull, and a refusal doesn't" {
   expect tab.is_visible("Put them back")
   tie(tab, "3/5")
   expect shows(tab, 6, 3, 5) and not tab.is_visible("Put them back")
+}
+
+test "on a phone, tying 22/7 leaves the orders and the score alone" {
+  set_time_limit(120s)
+  tab = open_tab("/")
+  tab.set_frame_rate(4)
+  play(tab, "T")
+  choose(tab, 8)
+  play(tab, "RT")
+  tab.resize(390, 700)
+  tab.click("Tie your own")
+  tie(tab, "22/7")
+  expect figures(tab) == ["22", "16"] and shows(tab, 16, 22, 7)
+  expect not tab.overflows_horizontally(css("html"))
+  choose(tab, 8)
+  tab.click("Hint")
+  expect tab.is_visible("Khinkali") and hints(tab, "2/3") and figures(tab)[0] == "2"
+  expect total_on(tab) == "3 of 36 dumplings" and not tab.is_visible(box)
+}
+
+test "on a small screen, a refusal comes into sight, and so does a tangle that's been tied" {
+  set_time_limit(120s)
+  tab = open_workshop()
+  (width, height) = each((320, 568), (390, 700), (667, 375))
+  tab.resize(width, height)
+  tab.paste(box, "9".repeat(200))
+  expect tab.attribute(box, "inputmode") is none and tab.attribute(box, "type") is none
+
+  // The message would be below the screen's edge.
+  field = tab.bounding_box(box)
+  tab.scroll_by(box, 0.0, field.y + field.height - F64(height))
+  wait(500ms)
+  tab.press("enter")
+  wait(500ms)
+  expect message_on(tab) == no_rope and is_in_sight(tab, role(:alert), height)
+  expect is_in_sight(tab, box, height) and not tab.overflows_horizontally(css("html"))
+  tie(tab, "-3/5")
+  wait(500ms)
+  expect is_in_sight(tab, css(".square"), height)
+}
+
+test "the help mentions the box" {
+  tab = open_tab("/")
+  tab.click("Help")
+  expect tab.has_text(css("dialog"), "Tie a number")
 }

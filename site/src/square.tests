@@ -1,5 +1,5 @@
 import test_tabs { BrowserTab, css, open_tab, wait }
-import ./helpers { choose, painted_on, play }
+import ./helpers { choose, is_in_sight, painted_on, play }
 import ./point { Point }
 import ./reader { read_crossing_places }
 
@@ -59,11 +59,6 @@ test "no cart, as the browser lays it out, stands on a crossing" {
   }
 }
 
-fn is_square_in_sight(tab: BrowserTab, height: Int) -> Bool {
-  box = tab.bounding_box(css(".square"))
-  box.y > -1.0 and box.y + box.height < F64(height) + 1.0
-}
-
 test "on any screen, the square is in sight when the lines come free and while they're pulled" {
   set_time_limit(120s)
   tab = open_tab("/")
@@ -75,12 +70,12 @@ test "on any screen, the square is in sight when the lines come free and while t
   for key in keys.chars { tab.press("{key}") }
 
   wait(2s)
-  expect is_square_in_sight(tab, height)
+  expect is_in_sight(tab, css(".square"), height)
   for button in ["Pull them tight", "Put them back"] {
     // The player may have scrolled further than it takes to reach the button.
     tab.scroll_by(button, 0.0, 200.0)
     tab.click(button)
     wait(500ms)
-    expect is_square_in_sight(tab, height)
+    expect is_in_sight(tab, css(".square"), height)
   }
 }
