@@ -1,5 +1,5 @@
 import test_tabs { BrowserTab, css, open_tab, role, wait }
-import ./helpers { choose, figures, is_in_sight, painted_on, play, shows, total_on }
+import ./helpers { choose, drawing, figures, is_in_sight, painted_on, play, shows, total_on }
 
 with test_tabs
 
@@ -104,6 +104,14 @@ test "30 takes all the rope, and a number that needs more changes nothing" {
   expect figures(tab) == ["30", "30"] and shows(tab, 30, 30, 1)
 }
 
+test "the longest and most crowded recipes are drawn with their numbers" {
+  set_time_limit(120s)
+  tab = open_workshop()
+  (top, bottom, moves) = each((-15, 1, 44), (1, 15, 43), (-1, 30, 31), (-10946, 6765, 41))
+  tie(tab, "{top}/{bottom}")
+  expect figures(tab)[0] == "{moves}" and drawing(tab).has_fraction(top, bottom)
+}
+
 test "typing sets off no keys, and what isn't a number stays to be corrected" {
   tab = open_workshop()
   if each(false, true) { tab.click("Hint") }
@@ -151,6 +159,31 @@ test "a number puts away a film or a pull, and a refusal doesn't" {
   expect tab.is_visible("Put them back")
   tie(tab, "3/5")
   expect shows(tab, 6, 3, 5) and not tab.is_visible("Put them back")
+}
+
+fn all_but_the_workshop(tab: BrowserTab) -> List<(Text, Text?)> {
+  keys = tab.stored_keys(:local).filter(key => key != "dumpling-lines.kept.workshop")
+  keys.sorted().map(key => (key, tab.stored(:local, key)))
+}
+
+test "a number, even 0, leaves what's kept of an order, a special and the scores as it was" {
+  tab = open_tab("/?tangle=TTRT")
+  tab.set_frame_rate(4)
+  play(tab, "R")
+  for dish in [1, 8] {
+    choose(tab, dish)
+    play(tab, "T")
+  }
+
+  tab.click("Tie your own")
+  before = all_but_the_workshop(tab)
+  for text in ["3/5", "0", "31", "three"] {
+    tie(tab, text)
+    expect all_but_the_workshop(tab) == before and total_on(tab) == "3 of 36 dumplings"
+  }
+
+  tab.visit("/?tangle=TTRT")
+  expect figures(tab)[0] == "1" and shows(tab, 3, -2, 1)
 }
 
 test "on a phone, tying 22/7 leaves the orders and the score alone" {

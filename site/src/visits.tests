@@ -62,7 +62,12 @@ fn Model.change(edit self, seat: Seat, is_move: Bool) {
   @kept[place] = if seat.is_finished() { "" } else { seat.moves }
 }
 
-type Act = twist | rotate | undo | start_over | go | reload
+// What's typed in the workshop's box, and the moves that it ties unless it's refused.
+const numbers: List<(Str, Str?)> = [
+  ("3/5", "TTRTTTRT"), ("-0.5", "TTR"), ("0", ""), ("31", none), ("three", none),
+]
+
+type Act = twist | rotate | undo | start_over | go | reload | tie(Int)
 
 fn act(what: Act, goal: Place, tab: BrowserTab, edit seat: Seat, edit model: Model) {
   match what {
@@ -89,6 +94,14 @@ fn act(what: Act, goal: Place, tab: BrowserTab, edit seat: Seat, edit model: Mod
       tab.reload()
       seat = if seat.place.is_special() { model.open(seat.place) } else { model.arrive() }
     }
+    :tie(which) => {
+      if seat.place != :workshop { act(:go, :workshop, tab, edit seat, edit model) }
+      (text, moves) = numbers[which]
+      tab.type("Tie a number", text)
+      tab.click("Tie it")
+      seat.moves = moves else return
+      model.change(seat, true)
+    }
   }
 }
 
@@ -112,10 +125,16 @@ test "whatever two tabs do, each round comes back as it was left, and only a win
   for tab in tabs { tab.set_frame_rate(2) }
 
   // Moves come up more often than the rest, so that some rounds are won.
-  choices = Act.all[..] + [Act.twist, :rotate, :go]
-  for _ in 0..60 {
+  choices = [Act.twist, :rotate, :undo, :start_over, :go, :reload, :twist, :rotate, :go]
+  for step in 1..=70 {
     (which, goal) = (rng.below(2), Place.all[rng.below(Place.all.size)])
-    act(choices[rng.below(choices.size)], goal, tabs[which], edit seats[which], edit model)
+    what: Act = if step % 7 == 0 {
+      :tie(rng.below(numbers.size))
+    } else {
+      choices[rng.below(choices.size)]
+    }
+
+    act(what, goal, tabs[which], edit seats[which], edit model)
     wait(3s)
     compare(tabs[which], seats[which], model)
   }
