@@ -4,10 +4,9 @@ import ./curve { Curves }
 import ./fraction { Move }
 import ./link { has_link, linked_order, show_in_address }
 import ./motion { each_frame, wants_stillness }
-import ./number { Number }
 import ./order { Order, surprise }
 import ./play { Play, Score }
-import ./recipe { recipe_for }
+import ./recipe { Refusal, workshop_for }
 import ./replay { Replay, can_replay }
 import ./scores { Scores }
 import ./shelf
@@ -68,15 +67,16 @@ pub fn start_over() {
   shelf.keep_unless_replaced(@play)
 }
 
-pub type Refusal = not_a_number | not_enough_rope
-
 // Replaces the workshop's moves with the fewest that tie this number, or says why it can't.
 pub fn tie(text: Str) -> Refusal? {
+  claim if result is not none { begin never called and shelf.put never called }
+  claim if old @order != :workshop { begin never called and shelf.put never called }
+  claim before shelf.put(name, _) { name == "workshop" or name == "last-open" }
+
   if @order != :workshop { return none }
-  number = Number.read(text) else return :not_a_number
-  moves = recipe_for(number) else return :not_enough_rope
-  begin(Play.resumed(:workshop, moves))
-  shelf.keep(@play)
+  tied = workshop_for(text) catch refusal { return refusal }
+  shelf.keep(tied)
+  begin(tied)
   none
 }
 

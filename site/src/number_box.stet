@@ -1,5 +1,6 @@
 // The workshop's box for tying a tangle by its number.
-import ./game { Refusal }
+import ./game
+import ./recipe { Refusal }
 import ./square { show_square }
 import ./tangle { most_crossings }
 

@@ -59,7 +59,7 @@ pub spec fn distance(top: Int, bottom: Int) -> Int {
 }
 
 // How many of those moves are twists.
-spec fn twists_to_go(top: Int, bottom: Int) -> Int {
+pub spec fn twists_to_go(top: Int, bottom: Int) -> Int {
   claim result >= 0
   decreases (if top > 0 { 2 * top + 1 } else { 2 * bottom.abs() }, top.abs())
 
@@ -68,7 +68,7 @@ spec fn twists_to_go(top: Int, bottom: Int) -> Int {
 }
 
 // No move brings a fraction more than one step nearer to zero.
-proof fn none_is_shorter(moves: [Move], top: Int, bottom: Int) {
+pub proof fn none_is_shorter(moves: [Move], top: Int, bottom: Int) {
   require bottom > 0 or (bottom == 0 and top > 0)
   claim not frees(moves, top, bottom) or distance(top, bottom) <= moves.size
 
@@ -99,7 +99,7 @@ pub proof fn needless_twist_costs_three(top: Int, bottom: Int) {
 }
 
 // A twist saves at most one of the twists that are to go, and a rotation saves none.
-proof fn none_twists_less(moves: [Move], top: Int, bottom: Int) {
+pub proof fn none_twists_less(moves: [Move], top: Int, bottom: Int) {
   require bottom > 0 or (bottom == 0 and top > 0)
   claim not frees(moves, top, bottom) or twists_to_go(top, bottom) <= moves.count_of(:twist)
 
