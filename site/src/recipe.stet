@@ -96,7 +96,6 @@ proof fn reversal_frees_the_mirror(moves: [Move], top: Int, bottom: Int) {
 
   last = moves.last() else return
   earlier = moves[..moves.size - 1]
-  prove moves.reversed()[1..] == earlier.reversed()
   match last {
     :twist => reversal_frees_the_mirror(earlier, top - bottom, bottom)
     :rotate if top < 0 => reversal_frees_the_mirror(earlier, bottom, -top)
