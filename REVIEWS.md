@@ -41,3 +41,29 @@ Each of these was seen, and may be what you want.
 - Odd and very long links, blocked storage, damaged scores, held keys, Caps Lock, double presses at eleven screen sizes, and five-digit fractions on small screens.
 
 No real phone and no other browser was tried.
+
+## 2027-01-09, a second review, of 47a0e8b
+
+No new bug was found. The code hasn't changed since the review above, so its bug and its questions are still open. This one looked where that one didn't: at other browser settings, touch, long sessions, and the frames between one rest and the next.
+
+### For the owner to decide
+
+Each of these was seen in Chromium, on the built site, and may be what you want.
+
+1. **Should the page say so when the browser has no WebAssembly?** Start Chromium with `--js-flags=--jitless`, which turns it off, and open the page. It stays empty, with no game and no message. Neither SPEC.md nor README.md says that WebAssembly is needed.
+2. **Should the page fit a phone with large text?** Set the browser's font size to 24 px, on a screen of 390 by 700, and choose Zongzi. The count of crossings is off the right edge, and so is part of Twist, and of "Play on from here" in a look back. The page can't be scrolled sideways to them, though each button can still be pressed. It's cut off too with 20 px at 360 wide, and with the usual 16 px at 288 wide.
+3. **Should a second press of "Tie it" look like a refusal?** Type 3/5, and double-click "Tie it" or press Enter twice. The first press replaces the moves and empties the box, and the second refuses the empty box. So "Type a whole number, a fraction or a decimal…" shows, as if 3/5 had been refused and the old moves were safe.
+4. **Should the game's keys work in other alphabets?** With the key events of a Russian layout, where the T and R keys type е and к, they make no move. The buttons and carts don't depend on the layout.
+
+### What else was tried, and held
+
+- Every way to make up to six twists, with up to three rotations before each, outside the browser. That's 5,460 twists, and in all 333,060 frames of their films the ropes crossed as the moves say and the customers were placed without an error.
+- About 2,800 pulls, outside the browser: each of those tangles that's free or one rotation from it, a rope with 1 to 30 loops, and 1,421 puzzles drawn as surprises are and won in the fewest moves. None jammed or kept a crossing.
+- 2,500 random steps on the page that didn't wait for the films: moves, Undo, look backs, pulls, six of the orders, reloads, resizing and freezing the tab. The moves, crossings and scores agreed with a separate model, through 175 wins.
+- Quitting and restarting the browser, and a win in a tab that was frozen while another won twice. No round or score was lost. A score that a full storage refused was saved with the next win, once there was room.
+- 3,000 twists and Undos at the rope's limit, and 200 pulls and look backs, with reduced motion. Memory stayed under 10 MB, and the 3,000 left the drawing exactly as it was. With films, 600 such presses at five a second held about 500 MB, most of which was freed at a pause.
+- A processor slowed six times, on which tying 30 took 2.4 s and finding a jam took 3 s.
+- Swiping to scroll from a cart, right and middle clicks, Ctrl, Alt and Meta with T, keys after the focused button is disabled, forced colors, and plain http under a name other than localhost.
+- Nine screens from 320 by 256 to 768 by 1024, with phones on their sides among them. At the usual font size, no button or figure was cut off, and no button was covered.
+
+The phones were emulated, and no other browser was tried.
