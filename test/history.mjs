@@ -11,6 +11,90 @@ async function roundOn(tab) {
   return [label.replace("The fraction is ", ""), figures[0], figures.at(-1)];
 }
 
+// A plain model of one tab. It has the moves that each round was last left with, as T and R.
+const setups = { Shumai: "TTRTRT", Jiaozi: "T", Gyoza: "RTT", Momo: "TTRT", Mandu: "TT", "Your own recipe": "" };
+const links = ["/", "/?tangle=T", "/?tangle=TTR"];
+
+class Model {
+  left = new Map();
+  best = {};
+
+  open(title, link) {
+    this.isSpecial = !(title in setups);
+    this.name = this.isSpecial ? link : title;
+    this.setup = setups[title] ?? link.replace("?tangle=", "");
+    this.moves = this.left.get(this.name) ?? "";
+  }
+
+  fraction() {
+    let [top, bottom] = [0, 1];
+    for (const letter of this.setup + this.moves) {
+      [top, bottom] = letter === "T" ? [top + bottom, bottom] : [-bottom, top];
+    }
+
+    if (bottom === 0) return "1/0";
+    const sign = top * bottom < 0 ? "−" : "";
+    return sign + Math.abs(top) + (Math.abs(bottom) === 1 ? "" : `/${Math.abs(bottom)}`);
+  }
+
+  isFinished() { return this.setup !== "" && this.fraction() === "0"; }
+  round() { return [this.fraction(), this.moves.length, (this.setup + this.moves).split("T").length - 1]; }
+
+  leaveWith(moves) {
+    this.moves = moves;
+    if (this.isSpecial) for (const link of links) this.left.delete(link.slice(1));
+    this.left.set(this.name, this.isFinished() ? "" : moves);
+    if (this.isFinished() && !this.isSpecial) {
+      const dish = this.name.toLowerCase();
+      this.best[dish] = Math.min(moves.length, this.best[dish] ?? Infinity);
+    }
+  }
+}
+
+async function wander(tab, seed) {
+  const pick = (choices) => choices[(seed = seed * 48271 % 0x7fffffff) % choices.length];
+  const model = new Model();
+  const arrive = async () => model.open((await tab.texts(".ticket h2"))[0], await tab.run(() => location.search));
+  let returnsFromCache = 0;
+
+  await tab.visit("/");
+  await arrive();
+  for (let step = 0; step < 120; step++) {
+    const act = pick(["T", "R", "T", "R", "Undo", "choose", "visit", "reload", "travel", "travel"]);
+    if (act === "T" || act === "R") {
+      if (model.isFinished()) continue;
+      await tab.play(act);
+      model.leaveWith(model.moves + act);
+    } else if (act === "Undo") {
+      if (model.moves === "") continue;
+      await tab.click(act);
+      model.leaveWith(model.moves.slice(0, -1));
+    } else {
+      if (act === "choose") await tab.click(pick(["Shumai", "Jiaozi", "Momo", "Tie your own"]));
+      if (act === "visit") await tab.visit(pick(links));
+      if (act === "reload") await tab.reload();
+      if (act === "travel") {
+        const ways = await tab.run(() => [navigation.canGoBack && -1, navigation.canGoForward && 1].filter(Boolean));
+        if (ways.length === 0) continue;
+        if (model.moves !== "" && model.setup !== "" && pick([false, true])) await tab.click("Look back");
+        await tab.travel(pick(ways));
+        if (await tab.isFromCache()) returnsFromCache++;
+      }
+
+      await arrive();
+    }
+
+    const where = `at step ${step}, after ${act}, in ${model.name}`;
+    assert.deepEqual(await roundOn(tab), model.round(), `the round is wrong ${where}`);
+    const saved = await tab.run(() => JSON.parse(localStorage["dumpling-lines.scores"] ?? "{}").fewest_moves ?? {});
+    assert.deepEqual(saved, model.best, `the saved scores are wrong ${where}`);
+    const earned = await tab.texts(".board li button:has(.is_earned)");
+    assert.equal(earned.length, Object.keys(model.best).length, `the menu's scores are wrong ${where}`);
+  }
+
+  assert(returnsFromCache > 0, "Back and Forward never used the cache");
+}
+
 await runTests({
   async "Back finds the workshop as it was last left, and a move adds to that"(tab) {
     await tab.visit("/");
@@ -47,4 +131,9 @@ await runTests({
     await tab.click("Mandu");
     assert.deepEqual(await roundOn(tab), ["2", 0, 2]);
   },
+
+  ...Object.fromEntries([1, 2, 3, 4].map((seed) => [
+    `however a tab comes back to a round, it's as it was last left (seed ${seed})`,
+    (tab) => wander(tab, seed),
+  ])),
 });
