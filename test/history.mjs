@@ -132,6 +132,29 @@ await runTests({
     assert.deepEqual(await roundOn(tab), ["2", 0, 2]);
   },
 
+  async "after a win in a later page, Back opens the first order that's left, as a reload would"(tab) {
+    await tab.visit("/");
+    await tab.play("R");
+    await tab.visit("/?tangle=TTT");
+    await tab.click("Shumai");
+    await tab.play("RT");
+    await tab.back();
+    assert.deepEqual(await tab.texts(".ticket h2, .total"), ["Jiaozi", "2 of 36 dumplings"]);
+  },
+
+  async "Back doesn't lose moves or a score that the browser wouldn't store"(tab) {
+    await tab.visit("/");
+    await tab.run(() => { Storage.prototype.setItem = () => { throw new DOMException("", "QuotaExceededError"); }; });
+    await tab.play("T");
+    await tab.click("Mandu");
+    await tab.play("RT");
+    await tab.visit("/?tangle=TTT");
+    await tab.back();
+    assert.deepEqual(await tab.texts(".total"), ["3 of 36 dumplings"]);
+    await tab.click("Mandu");
+    assert.deepEqual(await roundOn(tab), ["1/2", 2, 3]);
+  },
+
   ...Object.fromEntries([1, 2, 3, 4].map((seed) => [
     `however a tab comes back to a round, it's as it was last left (seed ${seed})`,
     (tab) => wander(tab, seed),

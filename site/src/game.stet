@@ -1,4 +1,5 @@
 // The game that's being played, and the things that a player can do to it.
+import browser
 import storage
 import ./curve { Curves }
 import ./fraction { Move }
@@ -24,6 +25,19 @@ fn first_order() -> Order {
 }
 
 task mark_first_order { shelf.mark_as_open(@play) }
+
+// The browser's Back and Forward can bring this page back with its vars as they were, though a
+// later page in the tab has played on since.
+task watch_for_return {
+  window.on_pageshow(event => if event.persisted { come_back() })
+}
+
+// Opens what a reload would.
+fn come_back() {
+  watch.close()
+  begin(shelf.open(first_order()))
+  shelf.mark_as_open(@play)
+}
 
 pub live order = @play.order
 pub live puzzle = @play.puzzle
