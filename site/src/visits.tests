@@ -47,6 +47,11 @@ fn Model.arrive(edit self) -> Seat {
   @open(@last else left else panic("the model has run out of dishes"))
 }
 
+// The special that has kept moves, if any has.
+fn Model.waiting(self) -> Place? {
+  Place.all.first_where(place => place.is_special() and (@kept.get(place) else "") != "")
+}
+
 fn Model.change(edit self, seat: Seat, is_move: Bool) {
   (place, count) = (seat.place, seat.moves.size)
   @last = if place.is_special() or seat.is_finished() { none } else { place }
@@ -67,7 +72,7 @@ const numbers: List<(Str, Str?)> = [
   ("3/5", "TTRTTTRT"), ("-0.5", "TTR"), ("0", ""), ("31", none), ("three", none),
 ]
 
-type Act = twist | rotate | undo | start_over | go | reload | tie(Int)
+type Act = twist | rotate | undo | start_over | go | resume | reload | tie(Int)
 
 fn act(what: Act, goal: Place, tab: BrowserTab, edit seat: Seat, edit model: Model) {
   match what {
@@ -89,6 +94,11 @@ fn act(what: Act, goal: Place, tab: BrowserTab, edit seat: Seat, edit model: Mod
       if goal.is_dish() { choose(tab, Int(goal) + 1) } else { tab.click("Tie your own") }
       opened = model.open(goal)
       if goal != seat.place or seat.is_finished() { seat = opened }
+    }
+    :resume => if model.waiting() is some(place) {
+      tab.click("Resume the special")
+      seat = model.open(place)
+      expect tab.address() == "/?tangle={place.setup}"
     }
     :reload => {
       tab.reload()
@@ -112,6 +122,9 @@ fn compare(tab: BrowserTab, seat: Seat, model: Model) {
   expect figures(tab)[0] == "{seat.moves.size}" and says_free(tab) == seat.is_finished()
   expect read_weave(painted_on(tab)) == weave_after(moves)
 
+  // Every other round always has its button, so no kept moves are out of the menu's reach.
+  expect tab.is_visible("Resume the special") == (model.waiting() is not none)
+
   scores = model.best.map((dish, best) => "\"{dish.name}\":{best}").join(",")
   saved = tab.stored(:local, "dumpling-lines.scores") else `{"fewest_moves":{}}`
   expect saved == `{"fewest_moves":{` + scores + "}}"
@@ -125,7 +138,7 @@ test "whatever two tabs do, each round comes back as it was left, and only a win
   for tab in tabs { tab.set_frame_rate(2) }
 
   // Moves come up more often than the rest, so that some rounds are won.
-  choices = [Act.twist, :rotate, :undo, :start_over, :go, :reload, :twist, :rotate, :go]
+  choices = [Act.twist, :rotate, :undo, :start_over, :go, :resume, :reload, :twist, :rotate, :go]
   for step in 1..=70 {
     (which, goal) = (rng.below(2), Place.all[rng.below(Place.all.size)])
     what: Act = if step % 7 == 0 {
