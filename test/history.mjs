@@ -13,6 +13,8 @@ async function roundOn(tab) {
 
 // A plain model of one tab. It has the moves that each round was last left with, as T and R.
 const setups = { Shumai: "TTRTRT", Jiaozi: "T", Gyoza: "RTT", Momo: "TTRT", Mandu: "TT", "Your own recipe": "" };
+const choices = ["Shumai", "Jiaozi", "Momo", "Tie your own"];
+const resume = "Resume the special";
 const links = ["/", "/?tangle=T", "/?tangle=TTR"];
 
 class Model {
@@ -38,6 +40,7 @@ class Model {
   }
 
   isFinished() { return this.setup !== "" && this.fraction() === "0"; }
+  hasSpecial() { return links.some((link) => this.left.get(link.slice(1))); }
   round() { return [this.fraction(), this.moves.length, (this.setup + this.moves).split("T").length - 1]; }
 
   leaveWith(moves) {
@@ -52,7 +55,7 @@ class Model {
 }
 
 async function wander(tab, seed) {
-  const pick = (choices) => choices[(seed = seed * 48271 % 0x7fffffff) % choices.length];
+  const pick = (list) => list[(seed = seed * 48271 % 0x7fffffff) % list.length];
   const model = new Model();
   const arrive = async () => model.open((await tab.texts(".ticket h2"))[0], await tab.run(() => location.search));
   let returnsFromCache = 0;
@@ -70,7 +73,7 @@ async function wander(tab, seed) {
       await tab.click(act);
       model.leaveWith(model.moves.slice(0, -1));
     } else {
-      if (act === "choose") await tab.click(pick(["Shumai", "Jiaozi", "Momo", "Tie your own"]));
+      if (act === "choose") await tab.click(pick(model.hasSpecial() ? [...choices, resume] : choices));
       if (act === "visit") await tab.visit(pick(links));
       if (act === "reload") await tab.reload();
       if (act === "travel") {
@@ -86,6 +89,7 @@ async function wander(tab, seed) {
 
     const where = `at step ${step}, after ${act}, in ${model.name}`;
     assert.deepEqual(await roundOn(tab), model.round(), `the round is wrong ${where}`);
+    assert.equal((await tab.texts("button")).includes(resume), model.hasSpecial(), `the menu is wrong ${where}`);
     const saved = await tab.run(() => JSON.parse(localStorage["dumpling-lines.scores"] ?? "{}").fewest_moves ?? {});
     assert.deepEqual(saved, model.best, `the saved scores are wrong ${where}`);
     const earned = await tab.texts(".board li button:has(.is_earned)");

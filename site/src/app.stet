@@ -41,7 +41,13 @@ claim never uses shelf.put except [
 ]
 
 // Nothing else puts another round in place of the player's.
-claim never uses game.begin except [game.serve, game.come_back, game.start_over, game.tie]
+claim never uses game.begin except [
+  game.serve,
+  game.resume_special,
+  game.come_back,
+  game.start_over,
+  game.tie,
+]
 
 // These functions' claims keep a pull to free lines, and nothing on the page goes around them.
 claim never uses tug.pull except [game.pull_tight]

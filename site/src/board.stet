@@ -4,6 +4,7 @@ import ./dumplings { Dumplings }
 import ./game
 import ./help { HelpButton }
 import ./menu { Dish }
+import ./shelf
 
 pub view Board() {
   <section class="board" aria-label="Menu">
@@ -31,6 +32,11 @@ pub view Board() {
         <Icon name={icons.chef_hat}/>"Tie your own"
       </button>
       <HelpButton/>
+      if shelf.special is not none {
+        <button on.click={game.resume_special()}>
+          <Icon name={icons.play}/>"Resume the special"
+        </button>
+      }
     </div>
   </section>
 }

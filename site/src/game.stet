@@ -73,6 +73,13 @@ pub fn serve(order: Order) {
 
 pub fn serve_surprise() { serve(:special(surprise(Random.below(1_000_000_000)))) }
 
+// It's opened even if it's the round under way, since the moves that are kept may be another tab's.
+pub fn resume_special() {
+  special = Order.special(shelf.special else return)
+  begin(shelf.open(special))
+  serve(special)
+}
+
 pub fn start_over() {
   claim if old watch.is_open { begin never called and shelf.put never called }
 

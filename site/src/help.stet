@@ -30,7 +30,11 @@ view Explanation() {
     <li><b>"Rotate"</b>" sends every cart on to the next corner, clockwise."</li>
   </ul>
   <p>"Use the buttons, or tap a cart: one on the right to twist, or one on the left to rotate."</p>
-  <p>"Unfinished tangles are kept in this browser, so you can leave one and come back to it."</p>
+  <p>
+    "Unfinished tangles are kept in this browser, so you can leave one and come back to it. "
+    "Only one special is kept: the last surprise, link or home-made puzzle that you made a move in. "
+    "While it has moves, “Resume the special” on the menu opens it."
+  </p>
   <p>
     <b>"Look back"</b>
     " steps through your moves, marks the slips that cost you extra ones, and shows the shortest way. "

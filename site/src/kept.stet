@@ -2,7 +2,8 @@
 import json { Json }
 import ./fraction { Move }
 import ./order { Order }
-import ./play { Play, moves_of, resumes_as_it_was }
+import ./play { Play, can_resume, moves_of, resumes_as_it_was }
+import ./puzzle { Puzzle, full_turns_change_nothing }
 
 // Every special is kept in the same place, so `start` says which tangle the moves were made on.
 data Kept { start: Text, moves: List<Move> }
@@ -43,6 +44,54 @@ pub proof fn round_comes_back(left: Play) {
   }
 
   if not left.is_over() { resumes_as_it_was(left) }
+}
+
+// The special that this text is about, if it would open with any moves.
+pub fn unfinished_special(text: Str) -> Puzzle? {
+  claim if result is some(puzzle) {
+    if resume(:special(puzzle), text) returns back { not back.round.steps.is_empty() }
+  }
+
+  kept = try json.try_decode<Kept>(text)
+  puzzle = try Puzzle.read(kept.start)
+  moves = moves_for(:special(puzzle), text)
+  if not moves.is_empty() and can_resume(puzzle, moves) { puzzle } else { none }
+}
+
+// An unfinished special that has a move is always found again, with the same start and moves.
+pub proof fn special_is_found(left: Play, puzzle: Puzzle) {
+  require left.order == :special(puzzle) and not left.is_over() and not left.round.steps.is_empty()
+  claim if write(left) returns text {
+    if unfinished_special(text) returns found {
+      found is some(it)
+        and it.start == puzzle.start
+        and moves_for(:special(it), text) == moves_of(left.round)
+    }
+  }
+
+  resumes_as_it_was(left)
+  word = puzzle.word()
+  full_turns_change_nothing([], word.bytes)
+  no_full_turn_is_left(word.bytes)
+  start = start_word(left.order)
+  prove every letter in start.bytes { letter is 'T' | 'R' }
+  prove start.replace("RRRR", "") == start
+  if Puzzle.read(start) returns read_back {
+    prove read_back is some(it) and it.start == puzzle.start
+    prove read_back is some(it) and it.word() == start
+    prove read_back is some(it) and start_word(:special(it)) == start
+  }
+}
+
+proof fn no_full_turn_is_left(word: [u8]) {
+  claim word.replace("RRRR", "").find_bytes("RRRR") is none
+  claim every letter in word.replace("RRRR", "") { word.has(letter) }
+  decreases word.size
+
+  at = word.find_bytes("RRRR") else return
+  no_full_turn_is_left(word[at + 4..])
+  prove at == 0 or word[at - 1] != 'R'
+  prove word.replace("RRRR", "") == word[..at] + word[at + 4..].replace("RRRR", "")
 }
 
 pub fn is_of_another_tangle(order: Order, text: Str) -> Bool {

@@ -77,6 +77,24 @@ pub fn Play.resumed(order: Order, moves: [Move]) -> Play {
   play
 }
 
+// Whether `Play.resumed` would keep these moves. This is far quicker, since it lays out no ropes.
+pub fn can_resume(puzzle: Puzzle, moves: [Move]) -> Bool {
+  claim result == is_unfinished(:special(puzzle), moves)
+
+  var tangle = puzzle.start
+  for i, move in moves {
+    invariant knot_of(tangle) == tied(puzzle.setup + moves[..i])
+    invariant is_unfinished(:special(puzzle), moves[..i])
+
+    proof tied_in_two_parts(puzzle.setup, moves[..i + 1])
+    if not tangle.allows(move) { return false }
+    tangle.make(move)
+    if tangle.is_free() { return false }
+  }
+
+  true
+}
+
 // A round that a player could have left unfinished is never dropped, and its moves lead back to it.
 pub proof fn resumes_as_it_was(left: Play) {
   require not left.is_over()

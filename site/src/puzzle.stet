@@ -116,7 +116,7 @@ pub proof fn word_reads_back(shared: Puzzle) {
   }
 }
 
-proof fn full_turns_change_nothing(setup: [Move], word: [u8]) {
+pub proof fn full_turns_change_nothing(setup: [Move], word: [u8]) {
   claim tied(setup + moves_in(word.replace("RRRR", ""))) == tied(setup + moves_in(word))
   decreases word.size
 

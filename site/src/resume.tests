@@ -1,5 +1,5 @@
-import test_tabs { css, open_tab }
-import ./helpers { choose, figures, painted_on, play, says_free, shows, total_on }
+import test_tabs { css, open_blank_tab, open_tab }
+import ./helpers { choose, figures, painted_on, plant, play, says_free, shows, total_on }
 
 with test_tabs
 
@@ -32,6 +32,71 @@ test "the surprise that's resumed is the last one with a move" {
   expect (tab.address(), figures(tab), painted_on(tab)) == left and figures(tab)[0] == "1"
   tab.click("Start over")
   expect not tab.is_visible(resume)
+}
+
+test "an Undo takes the button away with the last move, and brings it back from a win" {
+  tab = open_tab("/?tangle=T")
+  play(tab, "RT")
+  expect not tab.is_visible(resume)
+  tab.click("Undo")
+  tab.press_in(resume, "enter")
+  expect shows(tab, 1, -1, 1) and figures(tab) == ["1", "2", "1"]
+
+  // The button had the focus, and the keys go on working without it.
+  tab.press("u")
+  expect not tab.is_visible(resume)
+  tab.press("t")
+  expect tab.is_visible(resume)
+}
+
+test "a home-made puzzle with a full turn in it can be resumed" {
+  tab = open_tab("/")
+  tab.click("Tie your own")
+  play(tab, "TRRRRT")
+  tab.click("Make it a puzzle")
+  play(tab, "RT")
+  choose(tab, 1)
+  tab.click(resume)
+  expect tab.address() == "/?tangle=TT" and shows(tab, 3, 1, 2) and figures(tab)[0] == "2"
+}
+
+test "there's no button for moves that would be dropped" {
+  tab = open_blank_tab()
+  plant(tab, "special", "T", "R")
+  tab.visit("/")
+  expect tab.is_visible(resume)
+  (start, moves) = each(
+    ("T", "RT"),
+    ("T", "RTT"),
+    ("TTT", "T".repeat(28)),
+    ("TRT", "T"),
+    ("TRRRR", "R"),
+    ("soup", "R"),
+    ("\"", "R"),
+  )
+  plant(tab, "special", start, moves)
+  expect not tab.is_visible(resume)
+  tab.reload()
+  expect not tab.is_visible(resume)
+}
+
+test "a special can be resumed though the browser stores nothing" {
+  tab = open_blank_tab()
+  tab.set_storage_full(true)
+  tab.visit("/?tangle=TTT")
+  play(tab, "RT")
+  choose(tab, 1)
+  tab.click(resume)
+  expect shows(tab, 4, 2, 3) and figures(tab)[0] == "2"
+}
+
+test "the button follows another tab, and opens the moves that were made there" {
+  (first, second) = (open_tab(each("/", "/?tangle=TTT")), open_tab("/?tangle=TTT"))
+  play(second, "RT")
+  first.click(resume)
+  expect shows(first, 4, 2, 3) and figures(first)[0] == "2"
+  second.click("Start over")
+  expect not first.is_visible(resume)
 }
 
 test "the help says that only one special is kept" {

@@ -1,14 +1,17 @@
 // Where unfinished rounds wait in the browser. Each has a key of its own, and they don't share a
 // slot, so that neither a second tab nor a damaged value can cost one round another's moves.
+import storage
 import ./kept
 import ./menu { Dish }
 import ./order { Order }
 import ./play { Play }
+import ./puzzle { Puzzle }
 
 pub fn open(order: Order) -> Play { kept.resume(order, get(name_of(order))) }
 
 pub fn keep(play: Play) {
   put(name_of(play.order), kept.write(play))
+  if play.order is :special(_) { look_for_special() }
   mark_as_open(play)
 }
 
@@ -22,7 +25,7 @@ pub fn mark_as_open(play: Play) {
   put("last-open", if play.is_over() { "" } else { name_of(play.order) })
 }
 
-// This is none after a finished order, and after a special, which only its link opens.
+// This is none after a finished order, and after a special, which a visit opens only by its link.
 pub fn last_open() -> Order? {
   name = get("last-open")
   if name == name_of(:workshop) { :workshop } else { :dish(try Dish.from_name(name)) }
@@ -60,3 +63,10 @@ fn put(name: Str, text: Str) {
     @refused[name] = Refused { text, in_place_of: stored(name) }
   }
 }
+
+// The special that has kept moves, whichever tab made them.
+pub var special: Puzzle? = kept.unfinished_special(get("special"))
+
+fn look_for_special() { @special = kept.unfinished_special(get("special")) }
+
+live other_tabs = storage.watch(key_for("special"), on.outside_change: look_for_special())
