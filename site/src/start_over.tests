@@ -1,0 +1,71 @@
+import test_tabs { BrowserTab, open_blank_tab, open_tab, wait }
+import ./helpers { choose, figures, painted_on, plant, play, shows, total_on }
+
+with test_tabs
+
+fn manti_after(moves: Str) -> BrowserTab {
+  tab = open_tab("/")
+  tab.set_frame_rate(4)
+  choose(tab, 9)
+  play(tab, moves)
+  tab
+}
+
+test "a stray second tap on Start over can be undone" {
+  set_time_limit(120s)
+  tab = open_blank_tab()
+  tab.resize(412, 780)
+  plant(tab, "manti", "TTRTTRTTTR", "RT")
+  tab.visit("/")
+  tab.tap("Manti, 0 of 3 dumplings")
+  wait(600ms)
+  tab.tap("Start over")
+  expect figures(tab) == ["0", "9", "7"]
+  tab.tap("Undo")
+  expect figures(tab) == ["2", "9", "8"]
+}
+
+test "one Undo brings back all that Start over wiped, at rest and kept, and the next takes one" {
+  tab = manti_after("RT")
+  left = painted_on(tab)
+  tab.click("Start over")
+  expect shows(tab, 7, -3, 7) and figures(tab) == ["0", "9", "7"] and tab.is_disabled("Start over")
+  tab.click("Undo")
+  expect shows(tab, 8, 10, 3) and figures(tab) == ["2", "9", "8"] and painted_on(tab) == left
+  if each(false, true) { tab.reload() }
+  expect shows(tab, 8, 10, 3) and figures(tab) == ["2", "9", "8"]
+  tab.click("Undo")
+  wait(1.5s)
+  expect shows(tab, 7, 7, 3) and figures(tab) == ["1", "9", "7"]
+}
+
+test "the chance ends with a move, and with a reload" {
+  tab = manti_after("RT")
+  for button in ["Start over", "Twist", "Undo"] { tab.click(button) }
+
+  expect figures(tab)[0] == "0" and tab.is_disabled("Undo")
+  play(tab, "RT")
+  tab.click("Start over")
+  tab.reload()
+  expect figures(tab) == ["0", "9", "7"] and tab.is_disabled("Undo")
+}
+
+test "starting a finished puzzle over can't be undone, even while the win is being shown" {
+  tab = open_tab("/")
+  tab.click("Twist")
+  wait(each(0s, 2s))
+  tab.click("Start over")
+  expect tab.is_disabled("Undo")
+  tab.press("u")
+  expect figures(tab)[0] == "0" and total_on(tab) == "3 of 36 dumplings"
+}
+
+test "undoing Start over in a special brings back its move, and the menu's button" {
+  tab = open_tab("/")
+  tab.click("Surprise me")
+  play(tab, "R")
+  tab.click("Start over")
+  expect not tab.is_visible("Resume the special")
+  tab.click("Undo")
+  expect figures(tab)[0] == "1" and tab.is_visible("Resume the special")
+}
