@@ -25,6 +25,7 @@ fn check_presses(is_workshop: Bool, presses: [Press]) {
   tab.click("Hint")
   if is_workshop { tab.click("Tie your own") } else { choose(tab, 2) }
   var fractions: List<(Int, Int)> = [(if is_workshop { 0 } else { 1 }, 1)], best: Int? = none
+  var wiped = List<(Int, Int)>()
   for press in presses {
     button = role(:button, label_of(press))
     if press == :pause {
@@ -35,8 +36,12 @@ fn check_presses(is_workshop: Bool, presses: [Press]) {
       match press {
         :twist => fractions.push((top + bottom, bottom))
         :rotate => fractions.push((-bottom, top))
+        :undo if fractions.size == 1 => fractions = wiped
         :undo => fractions.truncate(fractions.size - 1)
-        :start_over => fractions.truncate(1)
+        :start_over => {
+          wiped = fractions
+          fractions.truncate(1)
+        }
         else => {}
       }
     }

@@ -1,4 +1,4 @@
-import test_tabs { BrowserTab, open_blank_tab, open_tab, wait }
+import test_tabs { BrowserTab, css, open_blank_tab, open_tab, wait }
 import ./helpers { choose, figures, painted_on, plant, play, shows, total_on }
 
 with test_tabs
@@ -23,6 +23,30 @@ test "a stray second tap on Start over can be undone" {
   expect figures(tab) == ["0", "9", "7"]
   tab.tap("Undo")
   expect figures(tab) == ["2", "9", "8"]
+}
+
+// Every button on the page is tried, so one that's added later is too.
+test "no one press costs a round more than a move, once an Undo has put right any wipe" {
+  set_time_limit(120s)
+  (name, start, way_back) = each(
+    ("jiaozi", "T", "Jiaozi, 0 of 3 dumplings"),
+    ("special", "T", "Resume the special"),
+    ("workshop", "", "Tie your own"),
+  )
+  tab = open_tab("/")
+  tab.set_frame_rate(2)
+  plant(tab, name, start, "TTR")
+  tab.click(way_back)
+  for button in tab.texts(css("button:enabled")) {
+    plant(tab, name, start, "TTR")
+    tab.reload()
+    tab.click(way_back)
+    tab.click(css("button", text: button))
+    if figures(tab)[0] == "0" { tab.press("u") }
+    tab.reload()
+    tab.click(way_back)
+    expect figures(tab)[0] is "2" | "3" | "4"
+  }
 }
 
 test "one Undo brings back all that Start over wiped, at rest and kept, and the next takes one" {

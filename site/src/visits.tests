@@ -22,8 +22,8 @@ table Place     | title: Str          | setup: Str {
 fn Place.is_dish(self) -> Bool { Int(self) < Int(Place.workshop) }
 fn Place.is_special(self) -> Bool { Int(self) > Int(Place.workshop) }
 
-// What one tab has open. Moves are written as T and R.
-data Seat { place: Place, moves: Text }
+// What one tab has open, and what an Undo would bring back. Moves are written as T and R.
+data Seat { place: Place, moves: Text, wiped: Text = "" }
 
 fn Seat.is_finished(self) -> Bool {
   var fraction = (0, 1)
@@ -34,6 +34,8 @@ fn Seat.is_finished(self) -> Bool {
 
   fraction.0 == 0 and @place != :workshop
 }
+
+fn Seat.can_undo(self) -> Bool { @moves != "" or @wiped != "" }
 
 type Model { kept: Map<Place, Text> = Map(), best: Map<Place, Int> = Map(), last: Place? = none }
 
@@ -78,12 +80,27 @@ fn act(what: Act, goal: Place, tab: BrowserTab, edit seat: Seat, edit model: Mod
   match what {
     :twist | :rotate => if not seat.is_finished() {
       tab.click(if what == :twist { "Twist" } else { "Rotate" })
-      seat.moves.push(if what == :twist { 'T' } else { 'R' })
+      seat = Seat {
+        place: seat.place,
+        moves: seat.moves + (if what == :twist { "T" } else { "R" }),
+      }
+
       model.change(seat, true)
     }
-    :undo | :start_over => if not seat.moves.is_empty() {
-      tab.click(if what == :undo { "Undo" } else { "Start over" })
-      seat.moves.truncate(if what == :undo { seat.moves.size - 1 } else { 0 })
+    :undo => if seat.can_undo() {
+      tab.click("Undo")
+      moves: Text = if seat.moves == "" { seat.wiped } else { seat.moves[..seat.moves.size - 1] }
+      seat = Seat { place: seat.place, moves }
+      model.change(seat, false)
+    }
+    :start_over => if seat.moves != "" {
+      tab.click("Start over")
+      seat = Seat {
+        place: seat.place,
+        moves: "",
+        wiped: if seat.is_finished() { "" } else { seat.moves },
+      }
+
       model.change(seat, false)
     }
     :go if goal.is_special() => {
@@ -109,7 +126,7 @@ fn act(what: Act, goal: Place, tab: BrowserTab, edit seat: Seat, edit model: Mod
       (text, moves) = numbers[which]
       tab.type("Tie a number", text)
       tab.click("Tie it")
-      seat.moves = moves else return
+      seat = Seat { place: :workshop, moves: moves else return }
       model.change(seat, true)
     }
   }
@@ -121,6 +138,8 @@ fn compare(tab: BrowserTab, seat: Seat, model: Model) {
   expect tab.texts(css(".ticket h2")) == [seat.place.title]
   expect figures(tab)[0] == "{seat.moves.size}" and says_free(tab) == seat.is_finished()
   expect read_weave(painted_on(tab)) == weave_after(moves)
+  expect tab.is_enabled("Undo") == seat.can_undo()
+  expect tab.is_enabled("Start over") == (seat.moves != "")
 
   // Every other round always has its button, so no kept moves are out of the menu's reach.
   expect tab.is_visible("Resume the special") == (model.waiting() is not none)
@@ -137,12 +156,15 @@ test "whatever two tabs do, each round comes back as it was left, and only a win
   var seats = [model.arrive(), model.arrive()]
   for tab in tabs { tab.set_frame_rate(2) }
 
-  // Moves come up more often than the rest, so that some rounds are won.
+  // Moves come up more often than the rest, so that some rounds are won, and so does undoing a
+  // wipe.
   choices = [Act.twist, :rotate, :undo, :start_over, :go, :resume, :reload, :twist, :rotate, :go]
   for step in 1..=70 {
     (which, goal) = (rng.below(2), Place.all[rng.below(Place.all.size)])
     what: Act = if step % 7 == 0 {
       :tie(rng.below(numbers.size))
+    } else if seats[which].wiped != "" and rng.chance(0.4) {
+      :undo
     } else {
       choices[rng.below(choices.size)]
     }
