@@ -146,6 +146,18 @@ await runTests({
     assert.deepEqual(await tab.texts(".ticket h2, .total"), ["Jiaozi", "2 of 36 dumplings"]);
   },
 
+  async "Start over can't be undone over the moves of a later page"(tab) {
+    await tab.visit("/");
+    await tab.play("RR");
+    await tab.click("Start over");
+    await tab.visit("/?tangle=TTT");
+    await tab.click("Shumai");
+    await tab.play("RTT");
+    await tab.back();
+    await tab.click("Undo");
+    assert.deepEqual(await roundOn(tab), ["2", 2, 5]);
+  },
+
   async "Back doesn't lose moves or a score that the browser wouldn't store"(tab) {
     await tab.visit("/");
     await tab.run(() => { Storage.prototype.setItem = () => { throw new DOMException("", "QuotaExceededError"); }; });

@@ -46,6 +46,7 @@ claim never uses game.begin except [
   game.resume_special,
   game.come_back,
   game.start_over,
+  game.undo,
   game.tie,
 ]
 

@@ -57,13 +57,11 @@ view Emblem(move: Move) {
 }
 
 pub view Tools(children: view()) {
-  live can_undo = not game.round.steps.is_empty() and not watch.is_open
-
   <div class="tools">
-    <button disabled={not @can_undo} on.click={game.undo()}>
+    <button disabled={not game.can_undo} on.click={game.undo()}>
       <Icon name={icons.undo_2}/>"Undo"
     </button>
-    <button disabled={not @can_undo} on.click={game.start_over()}>
+    <button disabled={not game.can_start_over} on.click={game.start_over()}>
       <Icon name={icons.skip_back}/>"Start over"
     </button>
     children()

@@ -19,6 +19,12 @@ pub live scores = @saved.value
 
 var play = shelf.open(first_order())
 
+// This is the round as it was before Start over, for as long as an Undo can bring it back.
+var wiped: Play? = none
+
+// Bringing it back never takes the place of another round, or of moves that were made since.
+tested claim if @wiped is some(before) { before.order == @order and @play.round.steps.is_empty() }
+
 fn first_order() -> Order {
   wanted = if has_link() { linked_order() } else { shelf.last_open() }
   wanted else :dish(@scores.next_dish())
@@ -80,11 +86,15 @@ pub fn resume_special() {
   serve(special)
 }
 
+pub live can_start_over = not watch.is_open and not @play.round.steps.is_empty()
+
 pub fn start_over() {
   claim if old watch.is_open { begin never called and shelf.put never called }
 
-  if watch.is_open { return }
+  if not @can_start_over { return }
+  before = @play.set_aside()
   begin(Play(@order))
+  @wiped = before
   shelf.keep_unless_replaced(@play)
 }
 
@@ -105,6 +115,7 @@ fn begin(take next: Play) {
   claim tug.forget called
 
   @play = next
+  @wiped = none
   tug.forget()
 }
 
@@ -121,18 +132,29 @@ fn make_and_show(move: Move) -> Bool {
   claim if old watch.is_open { not result and Play.make never called }
 
   if watch.is_open or not @play.make(move) { return false }
+  @wiped = none
   show_change()
   true
 }
 
 fn save_score(score: Score) { @saved.change(scores => scores.record(score)) }
 
+pub live can_undo = @can_start_over or @wiped is not none
+
 pub fn undo() {
   claim after Play.undo returned true { tug.forget called }
-  claim if old watch.is_open { Play.undo never called and shelf.put never called }
+  claim if old watch.is_open {
+    Play.undo never called and begin never called and shelf.put never called
+  }
 
-  if watch.is_open or not @play.undo() { return }
-  show_change()
+  if watch.is_open { return }
+  if @wiped is some(before) {
+    begin(before)
+  } else {
+    if not @play.undo() { return }
+    show_change()
+  }
+
   shelf.keep_unless_replaced(@play)
 }
 

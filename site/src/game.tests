@@ -25,7 +25,7 @@ fn check_presses(is_workshop: Bool, presses: [Press]) {
   tab.click("Hint")
   if is_workshop { tab.click("Tie your own") } else { choose(tab, 2) }
   var fractions: List<(Int, Int)> = [(if is_workshop { 0 } else { 1 }, 1)], best: Int? = none
-  var wiped = List<(Int, Int)>()
+  var before_wipe = List<(Int, Int)>()
   for press in presses {
     button = role(:button, label_of(press))
     if press == :pause {
@@ -36,10 +36,10 @@ fn check_presses(is_workshop: Bool, presses: [Press]) {
       match press {
         :twist => fractions.push((top + bottom, bottom))
         :rotate => fractions.push((-bottom, top))
-        :undo if fractions.size == 1 => fractions = wiped
+        :undo if fractions.size == 1 => fractions = before_wipe
         :undo => fractions.truncate(fractions.size - 1)
         :start_over => {
-          wiped = fractions
+          before_wipe = fractions
           fractions.truncate(1)
         }
         else => {}

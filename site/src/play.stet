@@ -159,6 +159,20 @@ pub fn Play.undo(edit self) -> Bool {
   true
 }
 
+// What an Undo is to bring back if this round is started over. A finished puzzle can't be brought
+// back.
+pub fn Play.set_aside(self) -> Play? {
+  claim (result is none) == (@order != :workshop and @round.tangle.fraction.top == 0)
+  claim if result is some(aside) {
+    aside.order == @order and aside.round == @round and not aside.is_moving()
+  }
+
+  if @is_over() { return none }
+  var aside = copy self
+  aside.skip_to_end()
+  aside
+}
+
 // Leaves the round as `make` would, with no film to show.
 pub fn Play.jump(edit self, move: Move) {
   require @order.allows(move, @round.tangle)

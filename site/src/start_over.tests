@@ -74,6 +74,64 @@ test "the chance ends with a move, and with a reload" {
   expect figures(tab) == ["0", "9", "7"] and tab.is_disabled("Undo")
 }
 
+test "the chance ends on leaving the round or tying a number, and with nothing else" {
+  tab = open_tab("/")
+  tab.set_frame_rate(4)
+  tab.click("Tie your own")
+  play(tab, "TT")
+  tab.click("Start over")
+  tab.type("Tie a number", "31")
+  for button in ["Tie it", "Hint", "Tie your own", "Help", "Back to the market"] {
+    tab.click(button)
+  }
+
+  tab.click("Undo")
+  expect figures(tab) == ["2", "2"]
+  tab.click("Start over")
+  tab.type("Tie a number", "0")
+  tab.click(each("Tie it", "Mandu, 0 of 3 dumplings", "Surprise me"))
+  expect tab.is_disabled("Undo")
+  tab.click("Tie your own")
+  expect figures(tab) == ["0", "0"] and tab.is_disabled("Undo")
+}
+
+test "the workshop comes back even from zero, at rest and without its pull" {
+  tab = open_tab("/")
+  tab.click("Tie your own")
+  for button in ["Twist", "Rotate", "Twist"] { tab.click(button) }
+
+  if each(false, true) {
+    wait(3s)
+    tab.click("Pull them tight")
+    wait(5s)
+  }
+
+  tab.click("Start over")
+  tab.press("u")
+  expect shows(tab, 2, 0, 1) and figures(tab) == ["3", "2"] and tab.is_enabled("Pull them tight")
+}
+
+test "the moves that come back count toward the score, and earn none by coming back" {
+  tab = open_tab("/")
+  play(tab, "RR")
+  for button in ["Start over", "Undo", "Start over", "Undo"] { tab.click(button) }
+
+  expect total_on(tab) == "0 of 36 dumplings"
+  play(tab, "T")
+  expect tab.is_visible("It took 3 moves, but can be done in 1.")
+  expect total_on(tab) == "2 of 36 dumplings"
+}
+
+test "undoing Start over in one special doesn't wipe the one that has replaced it" {
+  (first, second) = (open_tab("/?tangle=TTT"), open_tab("/?tangle=TT"))
+  play(first, "RT")
+  first.click("Start over")
+  play(second, "R")
+  first.click("Undo")
+  second.reload()
+  expect figures(first)[0] == "2" and figures(second)[0] == "1"
+}
+
 test "starting a finished puzzle over can't be undone, even while the win is being shown" {
   tab = open_tab("/")
   tab.click("Twist")
