@@ -83,6 +83,13 @@ class Tab {
 
   isFromCache() { return this.run(() => window.shownFrom === "cache"); }
 
+  // `fontSize` is the browser's own setting, which is 16 unless a person has changed it.
+  async setScreen(fontSize, width, height) {
+    await this.send("Page.setFontSizes", { fontSizes: { standard: fontSize } });
+    await this.send("Emulation.setDeviceMetricsOverride", { width, height, deviceScaleFactor: 1, mobile: false });
+    await this.run(() => new Promise(requestAnimationFrame));
+  }
+
   // Presses the button that has this text, or whose label begins with it.
   click(name) {
     return this.run(async (name) => {
