@@ -34,7 +34,16 @@ main {
 
 main > header { grid-area: title }
 main > .stage { grid-area: square; position: sticky; top: 1rem; align-self: start }
-main > .side { grid-area: side; display: flex; flex-direction: column; gap: 0.7rem; min-width: 0 }
+
+/* Its parts go by its width in rem, which gets smaller as the browser's font gets larger. */
+main > .side {
+  grid-area: side;
+  container-type: inline-size;
+  display: flex;
+  flex-direction: column;
+  gap: 0.7rem;
+  min-width: 0;
+}
 
 h1 { margin: 0; font: 700 1.7rem/1.15 var(--font-heading) }
 h1 + p { margin: 0.15rem 0 0; color: var(--dim); font-size: 0.9rem }

@@ -142,6 +142,23 @@ await runTests({
     await scene(tab);
   }])),
 
+  async "a look back's list follows the step when large text makes its rows uneven"(tab) {
+    await tab.visit("/");
+    await tab.setScreen(24, 360, 700);
+
+    // The first slip is far enough down that the list has to scroll as it opens.
+    await openWith(tab, "zongzi", "TTTRTTTTRTTR", "TRTTTRTTR" + "R".repeat(12));
+    await tab.click("Look back");
+    for (let step = 9; step <= 21; step++) {
+      assert.deepEqual(await tab.run(() => {
+        const row = document.querySelector("[aria-current=step]");
+        const [place, list] = [row, document.querySelector("#listing")].map((it) => it.getBoundingClientRect());
+        return [parseInt(row.textContent), place.top > list.top - 1 && place.bottom < list.bottom + 1];
+      }), [step, true]);
+      await tab.click("Forward");
+    }
+  },
+
   async "Zongzi's figures, the moves and Play on from here fit a phone with large text"(tab) {
     for (const [fontSize, width] of [[24, 390], [24, 360], [16, 280]]) {
       await tab.visit("/");

@@ -47,6 +47,13 @@
 
 .lost p { padding-block: 0.2rem; border: 1px solid #ff9a85 }
 
+@container (width < 18.75rem) {
+  .moves { gap: 0.5rem }
+  .move { column-gap: 0.3rem; padding-inline: 0.3rem }
+  .move svg { width: 1.4rem; height: 1.4rem }
+  .move b { font-size: 1.25rem }
+}
+
 /* On a small screen, the buttons have to fit in beside the square or under it. */
 @media (width < 640px), (height < 780px) {
   .move { row-gap: 0; min-height: 3.6rem }

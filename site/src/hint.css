@@ -63,3 +63,7 @@ dd { margin: 0 }
 .step { color: var(--dim); font-size: 0.7rem }
 .advice { outline: none }
 .link { color: var(--gold); font-size: inherit; text-decoration: underline }
+
+@container (width < 18.75rem) {
+  .hint { grid-template-columns: minmax(0, 1fr) }
+}

@@ -40,14 +40,24 @@ p { margin: 0; font-size: 0.9rem; line-height: 1.35 }
   font-weight: 700;
 }
 
-ol { max-height: 200px; margin: 0; padding: 0; overflow-y: auto; list-style: none }
+ol {
+  position: relative;
+  max-height: 12.5rem;
+  margin: 0;
+  padding: 0;
+  overflow-y: auto;
+  list-style: none;
+}
+
 li { margin: 0 }
 
 li button {
+  flex-wrap: wrap;
   justify-content: start;
+  row-gap: 0;
   width: 100%;
-  height: 100%;
-  min-height: 0;
+  height: auto;
+  min-height: 2.25rem;
   padding: 0 0.5rem;
   border: 2px solid transparent;
   border-radius: 8px;
@@ -63,3 +73,10 @@ li button[aria-current="step"] { border-color: var(--gold) }
 .count { min-width: 2em; color: var(--dim); text-align: right }
 .made { min-width: 3.2em; text-align: left }
 .cost { display: flex; align-items: center; gap: 0.3rem; margin-left: auto; font-size: 0.85rem }
+
+@container (width < 18.75rem) {
+  .stepper { gap: 0.5rem }
+  .stepper button, .ways button { padding-inline: 0.3rem }
+  .stepper button { font-size: 1.05rem }
+  .tools { flex-wrap: wrap }
+}

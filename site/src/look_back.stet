@@ -1,12 +1,11 @@
 // The buttons and the list for looking back over a round.
+import browser
 import icons { Icon }
 import ./arithmetic { comment_on_step, sum_up_slips, title_of }
 import ./game
 import ./replay { Replay, Way }
 import ./slips { Entry }
 import ./watch
-
-const row_pixels = 36
 
 pub view LookBackButton() {
   if game.can_look_back {
@@ -59,19 +58,21 @@ pub view LookBack(replay: Replay) {
 
 view Listing(entries: [Entry], step: Int) {
   var pressed: Int? = none
+  var list: HTMLElement? = none
 
   // Only the list is scrolled, since scrolling the page would shift Back and Forward. It holds
-  // still under a move that's been pressed.
+  // still under a move that's been pressed. Rows are measured, since a narrow one may wrap.
   task follow_the_step {
-    restart on step, entries
+    restart on step, entries, @list
 
-    if @pressed != step { Window.scroll("listing", 0, max(step - 2, 0) * row_pixels) }
+    top_row = @list?.query_selector("li:nth-child({max(step - 1, 1)})")?.as<HTMLElement>()
+    if @pressed != step and top_row is some(row) { Window.scroll("listing", 0, row.offset_top) }
     @pressed = none
   }
 
-  <ol id="listing" aria-label="Moves">
+  <ol id="listing" aria-label="Moves" on.mount={@list = element}>
     for i, entry in entries key i {
-      <li style.height="{row_pixels}px">
+      <li>
         <button
           class.is_slip={entry.is_slip()}
           aria-current={if i + 1 == step { "step" } else { "false" }}

@@ -14,3 +14,8 @@ input {
 }
 
 p { font-size: 0.9rem }
+
+@container (width < 18.75rem) {
+  .tools { flex-wrap: wrap }
+  label { width: 100% }
+}

@@ -40,6 +40,12 @@ dd {
   font-variant-numeric: lining-nums tabular-nums;
 }
 
-@media (width < 360px) {
-  dl > div { gap: 0.2rem }
+@container (width < 21rem) {
+  dl, dl > div { gap: 0.2rem }
+}
+
+@container (width < 18.75rem) {
+  header { flex-wrap: wrap; gap: 0 1rem }
+  dl { flex-direction: column; gap: 0 }
+  dl > div { justify-content: space-between }
 }

@@ -11,6 +11,10 @@ header { display: flex; align-items: center; justify-content: space-between; gap
 h2 { margin: 0; color: #a9f5dc; font: 700 1.4rem var(--font-heading) }
 p { min-height: 2lh; margin: 0.3rem 0 0.65rem; font-size: 0.9rem; line-height: 1.35 }
 
+@container (width < 18.75rem) {
+  header { flex-wrap: wrap }
+}
+
 @keyframes rise {
   from { opacity: 0; translate: 0 0.5rem }
 }
