@@ -134,6 +134,22 @@ test "typing sets off no keys, and what isn't a number stays to be corrected" {
   expect message_on(tab) == "" and shows(tab, 3, 3, 1)
 }
 
+test "a second press after a number is tied does nothing, and any other empty box is refused" {
+  tab = open_workshop()
+  tab.type(box, "3/5")
+  for _ in 0..2 { tab.press("enter") }
+
+  expect figures(tab) == ["8", "6"] and message_on(tab) == ""
+  tab.type(box, "1.5")
+  tab.double_click("Tie it")
+  expect figures(tab) == ["5", "4"] and message_on(tab) == ""
+  tab.type(box, "x")
+  tab.press("backspace")
+  expect tab.value(box) == ""
+  tab.click("Tie it")
+  expect figures(tab) == ["5", "4"] and message_on(tab) == what_to_type
+}
+
 test "a message outlasts a film, goes when the tangle changes, and doesn't come back with it" {
   tab = open_workshop()
   tab.click("Twist")
