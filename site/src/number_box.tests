@@ -150,6 +150,36 @@ test "a second press after a number is tied does nothing, and any other empty bo
   expect figures(tab) == ["5", "4"] and message_on(tab) == what_to_type
 }
 
+type Use = type_number | type_junk | type_and_erase | press | rotate
+
+// Every run of three uses is tried, and each is followed by two more presses.
+test "a press shows a message exactly when it's the box's text that was refused" {
+  set_time_limit(120s)
+  tab = open_workshop()
+  uses = [each(Use.all), each(Use.all), each(Use.all), :press, :press]
+  var is_number = false, is_tied = false, is_refused = false, moves = 0
+  for use in uses {
+    match use {
+      :type_number | :type_junk | :type_and_erase => {
+        tab.type(box, if use == :type_number { "1" } else { "x" })
+        if use == :type_and_erase { tab.press("backspace") }
+        (is_number, is_tied, is_refused) = (use == :type_number, false, false)
+      }
+      :press => {
+        tab.click("Tie it")
+        if is_number and not is_tied { moves = 1 }
+        (is_tied, is_refused) = (is_number, not is_number)
+      }
+      :rotate => {
+        tab.click("Rotate")
+        (moves, is_refused) = (moves + 1, false)
+      }
+    }
+
+    expect figures(tab)[0] == "{moves}" and (message_on(tab) != "") == is_refused
+  }
+}
+
 test "a message outlasts a film, goes when the tangle changes, and doesn't come back with it" {
   tab = open_workshop()
   tab.click("Twist")
