@@ -8,6 +8,9 @@ pub view NumberBox() {
   var text = ""
   var refusal: Refusal? = none
 
+  // The box was emptied by tying its number, and nothing has been typed since.
+  var is_tied = false
+
   task forget_refusal {
     restart on game.tangle
 
@@ -15,9 +18,11 @@ pub view NumberBox() {
   }
 
   fn tie() {
+    if @is_tied { return }
     @refusal = game.tie(@text)
     if @refusal is none {
       @text = ""
+      @is_tied = true
       show_square()
     } else {
       Window.scroll_into_view("refusal")
@@ -37,7 +42,10 @@ pub view NumberBox() {
         aria-invalid={@refusal is not none}
         aria-describedby={if @refusal is none { none } else { "refusal" }}
         value={edit @text}
-        on.input={@refusal = none}
+        on.input={
+          @refusal = none
+          @is_tied = false
+        }
       />
       <button>"Tie it"</button>
     </div>
