@@ -1,5 +1,7 @@
 # Reviews
 
+The bug below is fixed, and the owner has settled the questions. README.md says what holds today.
+
 ## 2027-01-09, of b8e594f
 
 One bug was found. T is Twist and R is Rotate.

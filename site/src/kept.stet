@@ -83,6 +83,7 @@ pub proof fn special_is_found(left: Play, puzzle: Puzzle) {
   }
 }
 
+// So a start that's read back is written down again as the same word.
 proof fn no_full_turn_is_left(word: [u8]) {
   claim word.replace("RRRR", "").find_bytes("RRRR") is none
   claim every letter in word.replace("RRRR", "") { word.has(letter) }
@@ -91,7 +92,6 @@ proof fn no_full_turn_is_left(word: [u8]) {
   at = word.find_bytes("RRRR") else return
   no_full_turn_is_left(word[at + 4..])
   prove at == 0 or word[at - 1] != 'R'
-  prove word.replace("RRRR", "") == word[..at] + word[at + 4..].replace("RRRR", "")
 }
 
 pub fn is_of_another_tangle(order: Order, text: Str) -> Bool {
