@@ -1,5 +1,5 @@
 import test_tabs { css, open_tab, wait }
-import ./helpers { choose, drawing, figures, play, says_free, shows }
+import ./helpers { choose, drawing, figures, play, says_free, shows, total_on }
 
 with test_tabs
 
@@ -87,4 +87,47 @@ test "an order that's finished can be played again by choosing it" {
   play(tab, "T")
   choose(tab, 1)
   expect not says_free(tab) and figures(tab) == ["0", "1", "4"]
+}
+
+test "Next order opens that order with the moves that are kept for it" {
+  tab = open_tab("/")
+  choose(tab, 2)
+  play(tab, "R")
+  choose(tab, 1)
+  play(tab, "T")
+  tab.click("Next order")
+  expect tab.is_visible("Jiaozi") and shows(tab, 1, -1, 1) and figures(tab) == ["1", "2", "1"]
+  play(tab, "T")
+  expect tab.is_visible("It took 2 moves, and can't be done in fewer.")
+  expect total_on(tab) == "6 of 36 dumplings"
+}
+
+test "after the last order, the verdict offers a surprise" {
+  tab = open_tab("/")
+  tab.set_frame_rate(4)
+  choose(tab, 12)
+  play(tab, "TRTTTRTTRTTTRTT")
+  expect says_free(tab) and figures(tab) == ["15", "15", "20"] and not tab.is_visible("Next order")
+  tab.click("Try a surprise")
+  expect tab.is_visible("Tonight's special") and figures(tab)[0] == "0"
+  expect tab.address().starts_with("/?tangle=T") and total_on(tab) == "3 of 36 dumplings"
+  expect not tab.is_visible("Resume the special")
+}
+
+test "once every order has been won, a visit starts at the first again" {
+  set_time_limit(120s)
+  tab = open_tab("/")
+  tab.set_frame_rate(4)
+  shortest_ways = [
+    "T", "RT", "R", "RTT", "RTRTT", "RTTRTT", "RTTTRTT", "RTRTTRTT", "TRTTRTTTT", "TRTTTRTTRTT",
+    "RTRTTTRTTTRTT", "TRTTTRTTRTTTRTT",
+  ]
+  for i, way in shortest_ways {
+    choose(tab, i + 1)
+    play(tab, way)
+  }
+
+  tab.reload()
+  expect tab.is_visible("Shumai") and shows(tab, 4, -1, 1) and figures(tab) == ["0", "1", "4"]
+  expect total_on(tab) == "36 of 36 dumplings"
 }

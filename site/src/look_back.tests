@@ -271,6 +271,21 @@ test "a round that can't be won says so until it can, and its look back says sin
   expect summary(tab).contains("From your move 5 on")
 }
 
+test "Start over takes away the warning and Look back, and an Undo brings both back" {
+  tab = open_tab("/")
+  tab.set_frame_rate(4)
+  choose(tab, 12)
+  play(tab, "TTTTT")
+  expect warns(tab) and tab.is_visible("Look back")
+  tab.click("Start over")
+  expect not warns(tab) and not tab.is_visible("Look back")
+  tab.click("Undo")
+  expect warns(tab) and shows(tab, 14, 84, 19) and figures(tab) == ["5", "15", "14"]
+  tab.click("Look back")
+  expect summary(tab)
+    == "You made 4 slips, which cost 16 moves in all. From your move 5 on, the round can't be won with the rope that's left."
+}
+
 test "a special can be lost too, but the workshop has nothing to win" {
   tab = open_tab("/?tangle=" + "T".repeat(10))
   tab.click("Twist")

@@ -193,6 +193,35 @@ test "a message outlasts a film, goes when the tangle changes, and doesn't come 
   }
 }
 
+test "a message outlasts a pull, and a Twist takes it away but leaves the text" {
+  tab = open_workshop()
+  play(tab, "TRT")
+  tie(tab, "31")
+  for button in ["Pull them tight", "Put them back"] {
+    expect message_on(tab) == no_rope
+    tab.click(button)
+    wait(5s)
+  }
+
+  expect message_on(tab) == no_rope
+  play(tab, "T")
+  expect message_on(tab) == "" and tab.value(box) == "31"
+  expect hints(tab, "1") and figures(tab) == ["4", "3"]
+}
+
+test "leaving the workshop keeps its moves, and forgets all that the box knew" {
+  tab = open_workshop()
+  tie(tab, "3/5")
+  choose(tab, 5)
+  tab.click("Tie your own")
+  tab.click("Tie it")
+  expect message_on(tab) == what_to_type and figures(tab) == ["8", "6"]
+  tab.type(box, "7")
+  choose(tab, 5)
+  tab.click("Tie your own")
+  expect tab.value(box) == "" and message_on(tab) == "" and figures(tab) == ["8", "6"]
+}
+
 test "a number puts away a film or a pull, and a refusal doesn't" {
   tab = open_workshop()
   tab.click("Twist")

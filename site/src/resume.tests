@@ -99,6 +99,33 @@ test "the button follows another tab, and opens the moves that were made there" 
   expect not first.is_visible(resume)
 }
 
+test "resuming the special ends a look back, and leaves that round its moves" {
+  tab = open_tab("/?tangle=TTRTT")
+  play(tab, "RT")
+  choose(tab, 5)
+  play(tab, "RTT")
+  tab.click("Look back")
+  expect tab.is_visible("Back to the game")
+  tab.click(resume)
+  expect not tab.is_visible("Back to the game") and tab.address() == "/?tangle=TTRTT"
+  expect shows(tab, 5, 1, 3) and figures(tab) == ["2", "6", "5"]
+  choose(tab, 5)
+  expect shows(tab, 4, 3, 2) and figures(tab) == ["3", "5", "4"]
+}
+
+test "playing on from a special's start leaves nothing to resume or undo" {
+  tab = open_tab("/?tangle=TTT")
+  play(tab, "TT")
+  tab.click("Look back")
+  expect figures(tab) == ["0", "8", "3"] and tab.is_visible(resume)
+  tab.click("Play on from here")
+  for _ in 0..2 {
+    expect shows(tab, 3, 3, 1) and figures(tab) == ["0", "8", "3"]
+    expect tab.is_disabled("Undo") and not tab.is_visible(resume)
+    tab.reload()
+  }
+}
+
 test "the help says that only one special is kept" {
   tab = open_tab("/")
   tab.click("Help")
