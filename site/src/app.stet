@@ -36,15 +36,13 @@ claim never uses shelf.put except [
   game.play_on,
   game.tie,
   game.serve,
-  game.come_back,
-  game.mark_first_order,
+  game.arrive,
 ]
 
 // Nothing else puts another round in place of the player's.
 claim never uses game.begin except [
   game.serve,
-  game.resume_special,
-  game.come_back,
+  game.arrive,
   game.start_over,
   game.undo,
   game.tie,

@@ -30,18 +30,19 @@ fn first_order() -> Order {
   wanted else :dish(@scores.next_dish())
 }
 
-task mark_first_order { shelf.mark_as_open(@play) }
+task arrive {
+  open(@order)
 
-// The browser's Back and Forward can bring this page back with its vars as they were, though a
-// later page in the tab has played on since.
-task watch_for_return {
-  window.on_pageshow(event => if event.persisted { come_back() })
+  // The browser's Back and Forward can bring this page back with its vars as they were, though a
+  // later page in the tab has played on since. That opens what a reload would.
+  window.on_pageshow(event => if event.persisted { open(first_order(), afresh: true) })
 }
 
-// Opens what a reload would.
-fn come_back() {
+// Every round is opened here, with the moves that are kept for it. The one that's under way is left
+// as it is, with any chance to undo Start over, unless it's wanted `afresh`.
+fn open(order: Order, afresh: Bool = false) {
   watch.close()
-  begin(shelf.open(first_order()))
+  if afresh or order != @order or @play.is_over() { begin(shelf.open(order)) }
   shelf.mark_as_open(@play)
 }
 
@@ -65,12 +66,9 @@ tested claim tug.curves is none
 // The workshop is generous.
 pub live dumplings = @puzzle?.dumplings_for(@round.steps.size) else 3
 
-pub fn serve(order: Order) {
-  watch.close()
-
-  // Choosing the order that's under way only goes back to it. Start over is for wiping its moves.
-  if order != @order or @play.is_over() { begin(shelf.open(order)) }
-  shelf.mark_as_open(@play)
+// Opens a round that the player has chosen.
+pub fn serve(order: Order, afresh: Bool = false) {
+  open(order, afresh: afresh)
   show_in_address(order)
 
   // On a phone, the menu is a long way below the square.
@@ -79,12 +77,8 @@ pub fn serve(order: Order) {
 
 pub fn serve_surprise() { serve(:special(surprise(Random.below(1_000_000_000)))) }
 
-// It's opened even if it's the round under way, since the moves that are kept may be another tab's.
-pub fn resume_special() {
-  special = Order.special(shelf.special else return)
-  begin(shelf.open(special))
-  serve(special)
-}
+// The moves that are kept may be another tab's, even if this special is the round under way.
+pub fn resume_special() { serve(:special(shelf.special else return), afresh: true) }
 
 pub live can_start_over = not watch.is_open and not @play.round.steps.is_empty()
 
