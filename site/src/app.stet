@@ -11,9 +11,10 @@ import ./number_box { NumberBox }
 import ./play { Play }
 import ./replay { Replay }
 import ./shelf
-import ./tug
+import ./shown
 import ./square { Square }
 import ./ticket { Ticket }
+import ./tug
 import ./verdict { Verdict }
 import ./watch
 import ./workshop { Workshop }
@@ -40,13 +41,7 @@ claim never uses shelf.put except [
 ]
 
 // Nothing else puts another round in place of the player's.
-claim never uses game.begin except [
-  game.serve,
-  game.arrive,
-  game.start_over,
-  game.undo,
-  game.tie,
-]
+claim never uses game.begin except [game.serve, game.arrive, game.start_over, game.undo, game.tie]
 
 // These functions' claims keep a pull to free lines, and nothing on the page goes around them.
 claim never uses tug.pull except [game.pull_tight]
@@ -70,7 +65,7 @@ view Page() {
       <Ticket/>
       if watch.replay is some(replay) {
         <LookBack replay={replay}/>
-      } else if game.win is some(win) and game.puzzle is some(puzzle) {
+      } else if shown.win is some(win) and game.puzzle is some(puzzle) {
         <Verdict win={win} par={puzzle.par}/>
       } else {
         <MoveButtons/>

@@ -3,6 +3,7 @@ import icons { Icon }
 import ./arithmetic { title_of }
 import ./fraction { Move }
 import ./game
+import ./shown
 import ./tangle { most_crossings }
 import ./watch
 
@@ -26,10 +27,10 @@ pub view MoveButtons() {
       </button>
     }
   </div>
-  if not game.tangle.allows(:twist) and game.can_make(:rotate) {
+  if not shown.tangle.allows(:twist) and game.can_make(:rotate) {
     <p class="notice" role="alert">
       "The ropes have run out at {most_crossings} crossings."
-      if game.round.steps.any(step => step.move == :twist) {
+      if shown.round.steps.any(step => step.move == :twist) {
         " To twist again, undo a twist or start over."
       }
     </p>

@@ -1,4 +1,5 @@
-// The game that's being played, and the things that a player can do to it.
+// The player's round, and the things that a player can do to it. A look back shows other steps in
+// its place, so the picture and its figures come from shown.stet.
 import browser
 import storage
 import ./curve { Curves }
@@ -17,7 +18,13 @@ import ./watch
 live saved = storage.slot("dumpling-lines.scores", Scores {})
 pub live scores = @saved.value
 
-var play = shelf.open(first_order())
+pub var play = shelf.open(first_order())
+
+pub live order = @play.order
+pub live puzzle = @play.puzzle
+pub live is_moving = @play.is_moving()
+pub live is_lost = @play.is_lost()
+live has_moves = not @play.round.steps.is_empty()
 
 // This is the round as it was before Start over, for as long as an Undo can bring it back.
 var wiped: Play? = none
@@ -46,25 +53,13 @@ fn open(order: Order, afresh: Bool = false) {
   shelf.mark_as_open(@play)
 }
 
-pub live order = @play.order
-pub live puzzle = @play.puzzle
+fn begin(take next: Play) {
+  claim tug.forget called
 
-// During a look back, these are of the step that's shown.
-pub live round = if watch.replay is some(replay) { replay.round() } else { @play.round }
-pub live tangle = @round.tangle
-pub live frame = if watch.replay is some(replay) { replay.frame() } else { @play.frame() }
-pub live curves = tug.curves else Curves.of(@frame)
-pub live is_moving = @play.is_moving()
-pub live win = if watch.is_open { none } else { @play.win() }
-pub live is_lost = @play.is_lost()
-pub live is_declared_free = @win is not none
-
-// The only picture that isn't the moves' own is a pull, and that's only of free lines.
-tested claim tug.curves is none
-  or (@tangle.fraction.top == 0 and not @is_moving and not watch.is_open)
-
-// The workshop is generous.
-pub live dumplings = @puzzle?.dumplings_for(@round.steps.size) else 3
+  @play = next
+  @wiped = none
+  tug.forget()
+}
 
 // Opens a round that the player has chosen.
 pub fn serve(order: Order, afresh: Bool = false) {
@@ -80,7 +75,7 @@ pub fn serve_surprise() { serve(:special(surprise(Random.below(1_000_000_000))))
 // The moves that are kept may be another tab's, even if this special is the round under way.
 pub fn resume_special() { serve(:special(shelf.special else return), afresh: true) }
 
-pub live can_start_over = not watch.is_open and not @play.round.steps.is_empty()
+pub live can_start_over = not watch.is_open and @has_moves
 
 pub fn start_over() {
   claim if old watch.is_open { begin never called and shelf.put never called }
@@ -105,15 +100,7 @@ pub fn tie(text: Str) -> Refusal? {
   none
 }
 
-fn begin(take next: Play) {
-  claim tug.forget called
-
-  @play = next
-  @wiped = none
-  tug.forget()
-}
-
-pub fn can_make(move: Move) -> Bool { @order.allows(move, @tangle) }
+pub fn can_make(move: Move) -> Bool { @order.allows(move, @play.round.tangle) }
 
 pub fn make(move: Move) {
   if not make_and_show(move) { return }
@@ -121,6 +108,8 @@ pub fn make(move: Move) {
   shelf.keep(@play)
 }
 
+// This is apart from `make` so that its claims can be proved. Saving a score lets the page's
+// runtime run other code, and the prover can't tell what that calls.
 fn make_and_show(move: Move) -> Bool {
   claim after Play.make returned true { tug.forget called }
   claim if old watch.is_open { not result and Play.make never called }
@@ -133,7 +122,7 @@ fn make_and_show(move: Move) -> Bool {
 
 fn save_score(score: Score) { @saved.change(scores => scores.record(score)) }
 
-pub live can_undo = @can_start_over or @wiped is not none
+pub live can_undo = not watch.is_open and (@has_moves or @wiped is not none)
 
 pub fn undo() {
   claim after Play.undo returned true { tug.forget called }
@@ -160,7 +149,7 @@ fn show_change() {
 pub fn pull_tight() {
   claim before tug.pull(_) { last Play.win returned some(_) }
 
-  if @play.win() is not none { tug.pull(Curves.of(@frame)) }
+  if @play.win() is not none { tug.pull(Curves.of(@play.frame())) }
 }
 
 pub live can_look_back = not watch.is_open and can_replay(@play)

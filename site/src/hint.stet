@@ -2,7 +2,7 @@
 import icons { Icon }
 import ./arithmetic { advice_for, sum_for, title_of }
 import ./fraction { Fraction, Move }
-import ./game
+import ./shown
 
 // The trail shows this many of the latest steps.
 const trail_length = 4
@@ -18,16 +18,16 @@ pub view HintButton() {
 pub view Hint() {
   if @is_open {
     <section class="hint" aria-label="The arithmetic">
-      <Stacked fraction={game.tangle.fraction}/>
+      <Stacked fraction={shown.tangle.fraction}/>
       <dl>
         for move in [Move.rotate, Move.twist] key move {
           <dt>{title_of(move)}</dt>
-          <dd>{sum_for(move, game.tangle.fraction)}</dd>
+          <dd>{sum_for(move, shown.tangle.fraction)}</dd>
         }
       </dl>
-      if not game.round.steps.is_empty() { <Trail/> }
+      if not shown.round.steps.is_empty() { <Trail/> }
       // Advice is for one fraction, and is put away again when that changes.
-      <Advice key={game.tangle.fraction.label()}/>
+      <Advice key={shown.tangle.fraction.label()}/>
     </section>
   } else {
     <p class="secret">
@@ -47,7 +47,7 @@ view Stacked(fraction: Fraction) {
 }
 
 view Trail() {
-  live steps = game.round.steps
+  live steps = shown.round.steps
   live first = max(@steps.size - trail_length, 0)
 
   <ol class="trail" aria-label="The latest moves">
@@ -59,7 +59,7 @@ view Trail() {
       </li>
     }
 
-    <li>{game.tangle.fraction.label()}</li>
+    <li>{shown.tangle.fraction.label()}</li>
   </ol>
 }
 
@@ -67,8 +67,8 @@ view Advice() {
   var is_wanted = false
 
   <p class="advice" aria-live="polite" tabindex="-1">
-    if @is_wanted or game.tangle.is_free() {
-      {advice_for(game.tangle)}
+    if @is_wanted or shown.tangle.is_free() {
+      {advice_for(shown.tangle)}
     } else {
       "Get it to zero. "
       <button class="link" on.click={@is_wanted = true}>"Which move is best?"</button>

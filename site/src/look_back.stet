@@ -4,6 +4,7 @@ import icons { Icon }
 import ./arithmetic { comment_on_step, sum_up_slips, title_of }
 import ./game
 import ./replay { Replay, Way }
+import ./shown
 import ./slips { Entry }
 import ./watch
 
@@ -31,7 +32,7 @@ pub view LookBack(replay: Replay) {
   </div>
   <section class="look-back" aria-label="Looking back">
     <p class="comment" role="status">
-      {comment_on_step(@step, game.tangle.fraction, @entries.get(@step))}
+      {comment_on_step(@step, shown.tangle.fraction, @entries.get(@step))}
     </p>
     <div class="tools">
       <button on.click={game.back_to_game()}>"Back to the game"</button>

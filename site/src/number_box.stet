@@ -1,6 +1,7 @@
 // The workshop's box for tying a tangle by its number.
 import ./game
 import ./recipe { Refusal }
+import ./shown
 import ./square { show_square }
 import ./tangle { most_crossings }
 
@@ -12,7 +13,7 @@ pub view NumberBox() {
   var is_tied = false
 
   task forget_refusal {
-    restart on game.tangle
+    restart on shown.tangle
 
     @refusal = none
   }

@@ -6,29 +6,30 @@ import ./feast { Feast }
 import ./game
 import ./market { Chalk, Ground }
 import ./ropes { Ropes }
+import ./shown
 import ./tangle { Tangle }
 import ./tug
 
 pub view Square() {
-  live crowd = crowd_along(game.curves)
-  live radius = customer_radius(game.curves)
+  live crowd = crowd_along(shown.curves)
+  live radius = customer_radius(shown.curves)
 
   <svg
     id="square"
     class="square"
     viewBox="-500 -500 1000 1000"
     role="img"
-    aria-label={description_of(game.tangle)}
+    aria-label={description_of(shown.tangle)}
   >
     <Ground/>
     <Chalk/>
-    <Bodies crowd={@crowd} radius={@radius} are_happy={game.is_declared_free}/>
-    <Ropes curves={game.curves}/>
+    <Bodies crowd={@crowd} radius={@radius} are_happy={shown.is_declared_free}/>
+    <Ropes curves={shown.curves}/>
     <Hands crowd={@crowd} radius={@radius}/>
     if tug.is_taut {
-      <Feast dumplings={game.dumplings}/>
+      <Feast dumplings={shown.dumplings}/>
     }
-    <Carts curves={game.curves} vaulting={game.frame.vaulting} on.push={game.make(value)}/>
+    <Carts curves={shown.curves} vaulting={shown.frame.vaulting} on.push={game.make(value)}/>
   </svg>
 }
 

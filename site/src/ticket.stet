@@ -2,6 +2,7 @@
 import ./game
 import ./link
 import ./menu { Dish }
+import ./shown
 
 pub view Ticket() {
   <section class="ticket" aria-label="Order">
@@ -23,9 +24,9 @@ pub view Ticket() {
       }
     }
     <dl>
-      <Figure name="Moves" value={game.round.steps.size}/>
+      <Figure name="Moves" value={shown.round.steps.size}/>
       if game.puzzle is some(puzzle) { <Figure name="Fewest possible" value={puzzle.par}/> }
-      <Figure name="Crossings" value={game.tangle.crossings.size}/>
+      <Figure name="Crossings" value={shown.tangle.crossings.size}/>
     </dl>
   </section>
 }

@@ -2,6 +2,7 @@
 import ./dumplings { Dumplings }
 import ./game
 import ./play { Win }
+import ./shown
 import ./square { show_square }
 import ./tug
 
@@ -12,7 +13,7 @@ pub view Verdict(win: Win, par: Int) {
   <section class="verdict" aria-label="Result">
     <header>
       <h2>"The lines are free!"</h2>
-      <Dumplings earned={game.dumplings}/>
+      <Dumplings earned={shown.dumplings}/>
     </header>
     <p role="status">
       <span>{comment_on(win.moves, par)}</span>

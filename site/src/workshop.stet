@@ -1,20 +1,21 @@
 // What's offered while the player is tying a tangle of their own.
 import ./game
 import ./puzzle { Puzzle }
+import ./shown
 import ./verdict { PullButton, about_the_ropes }
 
 pub view Workshop() {
-  live puzzle = Puzzle.tied_by(game.round.steps.map(step => step.move))
+  live puzzle = Puzzle.tied_by(shown.round.steps.map(step => step.move))
 
   <section class="workshop tools" aria-label="Your tangle">
     if @puzzle is some(puzzle) {
       <p>"It would take {puzzle.par.with_noun("move", "moves")} to undo."</p>
       <button on.click={game.serve(:special(puzzle))}>"Make it a puzzle"</button>
-    } else if not game.tangle.is_free() {
+    } else if not shown.tangle.is_free() {
       <p>"There isn't enough rope left for the shortest way to undo this."</p>
-    } else if game.tangle.crossings.is_empty() {
+    } else if shown.tangle.crossings.is_empty() {
       <p>"The lines are free."</p>
-    } else if game.is_declared_free {
+    } else if shown.is_declared_free {
       <p>"The lines are free. {about_the_ropes()}"</p>
       <PullButton/>
     }
