@@ -1,4 +1,5 @@
 import ./layout { Pass }
+import ./letters { crowded_with }
 import ./tangle { Cart }
 
 // Plays the moves, and checks every frame of the last one's film.
@@ -64,7 +65,5 @@ test "a short rope that's twisted on itself at the edge of the square keeps its 
 
 test "the most crossings that a tangle may have still fit" {
   set_time_limit(120s)
-  pattern: List<Move> = each([:twist], [:twist, :twist, :rotate], [:rotate, :twist])
-  repeats = 30 / pattern.count(move => move == :twist)
-  check_last_film(List.filled(repeats, pattern).flat_map(moves => moves))
+  check_last_film(crowded_with(each("T", "TTR", "RT")))
 }

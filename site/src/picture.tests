@@ -3,22 +3,15 @@ import random
 import ./crowd { crowd_along, customer_radius }
 import ./curve { Curves }
 import ./fraction { Move }
+import ./letters { crowded_with, moves_for }
 import ./menu { Dish }
-import ./paint { coats_of }
 import ./play { Play }
 import ./pull { pulled }
-import ./reader { Painted, count_blurred_crossings, read_crossing_places, read_weave }
+import ./reader { count_blurred_crossings, read_crossing_places, read_weave }
+import ./samples { paths_of }
 import ./solver { shortest_way }
 import ./tangle { Cart }
 import ./weave { Story, weave_after }
-
-fn paths_of(curves: Curves) -> List<Painted> {
-  coats_of(curves).map(coat => Painted { rope: Int(coat.line), path: coat.edge })
-}
-
-fn moves_for(word: Str) -> List<Move> {
-  word.bytes.map(letter => if letter == 'T' { Move.twist } else { Move.rotate })
-}
 
 fn at_rest_after(moves: [Move]) -> Play {
   var play = Play(:workshop)
@@ -71,9 +64,7 @@ test "the right rope is on top in every frame of a move and of its Undo" (setup:
 
 test "it's still on top in every frame of the most crowded pictures" {
   set_time_limit(120s)
-  pattern: List<Move> =
-    each([:twist], [:twist, :twist, :rotate], [:twist, :rotate, :rotate, :rotate])
-  moves = List.filled(30 / pattern.count(move => move == :twist), pattern).flat_map(part => part)
+  moves = crowded_with(each("T", "TTR", "TRRR"))
   last_twist = moves.find_last_where(move => move == :twist) else panic("there's no twist")
   check_move_and_undo(moves[..last_twist], :twist)
 }

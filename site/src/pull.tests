@@ -1,15 +1,13 @@
 import ./fraction { Move }
 import ./menu { Dish }
-import ./paint { coats_of }
-import ./reader { Painted, Reading, read_picture }
+import ./reader { Reading, read_picture }
 import ./reel { Reel }
+import ./samples { paths_of }
 import ./solver { shortest_way }
 
 fn curves_after(moves: [Move]) -> Curves { Curves.of(Reel(moves).frame()) }
 
-fn reading_of(curves: Curves) -> Reading {
-  read_picture(coats_of(curves).map(coat => Painted { rope: Int(coat.line), path: coat.edge }))
-}
+fn reading_of(curves: Curves) -> Reading { read_picture(paths_of(curves)) }
 
 test "every dish pulls apart once it's solved, and its picture reads as zero on the way" {
   set_time_limit(120s)

@@ -1,15 +1,6 @@
 import ./menu { Dish }
-import ./order { Order }
 import ./puzzle { Puzzle }
-
-fn played(order: Order, letters: Str) -> Play {
-  var play = Play(order)
-  for letter in letters.bytes {
-    expect play.make(if letter == 'T' { :twist } else { :rotate })
-  }
-
-  play
-}
+import ./samples { played }
 
 fn replay_of(dish: Dish, letters: Str) -> Replay {
   Replay.of(played(:dish(dish), letters)) else panic("there's nothing to look back over")

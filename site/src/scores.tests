@@ -1,12 +1,7 @@
-import ./play { Play }
+import ./samples { played }
 
 fn score_for(dish: Dish, moves: Str) -> Score {
-  var play = Play(:dish(dish))
-  for letter in moves.bytes {
-    expect play.make(if letter == 'T' { :twist } else { :rotate })
-  }
-
-  play.score() else panic("the lines aren't free")
+  played(:dish(dish), moves).score() else panic("the lines aren't free")
 }
 
 test "a score is kept for its own order, and only if it's that order's best" {

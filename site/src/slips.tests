@@ -1,9 +1,7 @@
+import ./letters { moves_for }
 import ./menu { Dish }
 
-fn listed(dish: Dish, letters: Str) -> List<Entry> {
-  moves = letters.bytes.map(letter => if letter == 'T' { Move.twist } else { Move.rotate })
-  list_moves(dish.puzzle(), moves)
-}
+fn listed(dish: Dish, letters: Str) -> List<Entry> { list_moves(dish.puzzle(), moves_for(letters)) }
 
 fn costs(dish: Dish, letters: Str) -> List<Int> { listed(dish, letters).map(entry => entry.cost) }
 

@@ -1,8 +1,8 @@
 // Plays in two tabs at random, and compares each with a plain model of what's to be kept.
 import random
 import test_tabs { BrowserTab, css, open_tab, wait }
-import ./fraction { Move }
 import ./helpers { choose, figures, painted_on, says_free }
+import ./letters { moves_for }
 import ./reader { read_weave }
 import ./weave { weave_after }
 
@@ -133,8 +133,7 @@ fn act(what: Act, goal: Place, tab: BrowserTab, edit seat: Seat, edit model: Mod
 }
 
 fn compare(tab: BrowserTab, seat: Seat, model: Model) {
-  letters = seat.place.setup + seat.moves
-  moves = letters.bytes.map(letter => if letter == 'T' { Move.twist } else { Move.rotate })
+  moves = moves_for(seat.place.setup + seat.moves)
   expect tab.texts(css(".ticket h2")) == [seat.place.title]
   expect figures(tab)[0] == "{seat.moves.size}" and says_free(tab) == seat.is_finished()
   expect read_weave(painted_on(tab)) == weave_after(moves)

@@ -1,8 +1,8 @@
 // Watches a round at random while a second tab plays it, and compares the page with a plain model.
 import random
 import test_tabs { BrowserTab, css, open_tab, wait }
-import ./fraction { Move }
 import ./helpers { choose, figures, painted_on, play, says_free }
+import ./letters { moves_for }
 import ./reader { read_weave }
 import ./weave { weave_after }
 
@@ -37,7 +37,7 @@ fn label_after(letters: Str) -> Text {
 
 fn compare(tab: BrowserTab, made: Str) {
   letters = setup + made
-  moves = letters.bytes.map(letter => if letter == 'T' { Move.twist } else { Move.rotate })
+  moves = moves_for(letters)
   expect read_weave(painted_on(tab)) == weave_after(moves)
   expect figures(tab) == ["{made.size}", "5", "{moves.count(move => move == :twist)}"]
   expect tab.name_of(css(".fraction")) == "The fraction is {label_after(letters)}"
