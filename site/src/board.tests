@@ -1,5 +1,5 @@
 import test_tabs { css, open_tab, wait }
-import ./helpers { choose, drawing, figures, play, says_free, shows, total_on }
+import ./helpers { choose, drawing, figures, moves_on, play, says_free, shows, total_on }
 
 with test_tabs
 
@@ -21,7 +21,7 @@ test "each order on the menu draws its own tangle" {
 
 test "the best score is kept, and a visit starts at the first order that's left" {
   tab = open_tab("/")
-  expect tab.texts(css(".total")) == ["0 of 36 dumplings"]
+  expect total_on(tab) == "0 of 36 dumplings"
   play(tab, "RRRRRRT")
   expect tab.is_visible("Shumai, 1 of 3 dumplings")
   for moves in ["T", "RRT"] {
@@ -33,7 +33,7 @@ test "the best score is kept, and a visit starts at the first order that's left"
   play(tab, "TR")
   tab.reload()
   expect tab.is_visible("Shumai, 3 of 3 dumplings") and tab.is_visible("Gyoza, 2 of 3 dumplings")
-  expect tab.texts(css(".total")) == ["5 of 36 dumplings"] and tab.is_visible("Order 2 of 12")
+  expect total_on(tab) == "5 of 36 dumplings" and tab.is_visible("Order 2 of 12")
 }
 
 test "a win that's still being shown counts for its own order, and not for the next one chosen" {
@@ -51,7 +51,7 @@ test "two tabs keep each other's scores" {
   first.click("Twist")
   second.click("Rotate")
   wait(2s)
-  for tab in [first, second] { expect tab.texts(css(".total")) == ["6 of 36 dumplings"] }
+  for tab in [first, second] { expect total_on(tab) == "6 of 36 dumplings" }
 }
 
 test "scores that can't be read don't stop the game" {
@@ -59,7 +59,7 @@ test "scores that can't be read don't stop the game" {
   tab.store(:local, "dumpling-lines.scores", "soup")
   tab.reload()
   play(tab, "T")
-  expect tab.texts(css(".total")) == ["3 of 36 dumplings"]
+  expect total_on(tab) == "3 of 36 dumplings"
 }
 
 test "no button that's lit, or that only shows something, costs the player their moves" {
@@ -109,7 +109,7 @@ test "after the last order, the verdict offers a surprise" {
   play(tab, "TRTTTRTTRTTTRTT")
   expect says_free(tab) and figures(tab) == ["15", "15", "20"] and not tab.is_visible("Next order")
   tab.click("Try a surprise")
-  expect tab.is_visible("Tonight's special") and figures(tab)[0] == "0"
+  expect tab.is_visible("Tonight's special") and moves_on(tab) == 0
   expect tab.address().starts_with("/?tangle=T") and total_on(tab) == "3 of 36 dumplings"
   expect not tab.is_visible("Resume the special")
 }

@@ -1,5 +1,12 @@
-import test_tabs { BrowserTab, css, wait }
+import test_tabs { BrowserTab, css, open_tab, wait }
+import ./letters { moves_for }
 import ./reader { Painted, Reading, point_from, read_picture }
+
+pub fn open_workshop() -> BrowserTab {
+  tab = open_tab("/")
+  tab.click("Tie your own")
+  tab
+}
 
 // Presses Twist for each T and Rotate for each R, and waits for the ropes to come to rest.
 pub fn play(tab: BrowserTab, moves: Str) {
@@ -41,13 +48,25 @@ pub fn corners(tab: BrowserTab) -> List<Str> {
 // The figures on the ticket, in order.
 pub fn figures(tab: BrowserTab) -> List<Text> { tab.texts(css(".ticket dd")) }
 
+pub fn moves_on(tab: BrowserTab) -> Int { figures(tab)[0].to_int() else panic("there's no count") }
+
 pub fn total_on(tab: BrowserTab) -> Text { tab.texts(css(".total")).join("") }
 
 pub fn says_free(tab: BrowserTab) -> Bool { tab.is_visible("The lines are free!") }
 
-pub fn is_in_sight(tab: BrowserTab, target: Str, height: Int) -> Bool {
+// Whether its top and bottom are on the screen. A scroll can stop up to a pixel short.
+pub fn is_scrolled_to(tab: BrowserTab, target: Str, height: Int) -> Bool {
   box = tab.bounding_box(target)
   box.y > -1.0 and box.y + box.height < F64(height) + 1.0
+}
+
+// Whether all four of its edges are on the screen, exactly.
+pub fn is_all_on_screen(tab: BrowserTab, target: Str, width: Int, height: Int) -> Bool {
+  box = tab.bounding_box(target)
+  box.x >= 0.0
+    and box.y >= 0.0
+    and box.x + box.width <= F64(width)
+    and box.y + box.height <= F64(height)
 }
 
 // Dishes are numbered from 1, as they are on the menu.
@@ -57,6 +76,7 @@ pub fn choose(tab: BrowserTab, number: Int) {
 
 // Stores moves as the page does, from a T for each twist and an R for each rotation.
 pub fn plant(tab: BrowserTab, name: Str, start: Str, letters: Str) {
-  moves = letters.bytes.map(letter => if letter == 'T' { `"twist"` } else { `"rotate"` }).join(",")
+  moves =
+    moves_for(letters).map(move => if move == :twist { `"twist"` } else { `"rotate"` }).join(",")
   tab.store(:local, "dumpling-lines.kept.{name}", "\{\"start\":\"{start}\",\"moves\":[{moves}]}")
 }

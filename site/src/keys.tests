@@ -1,6 +1,6 @@
 import random
 import test_tabs { BrowserTab, css, open_tab, role, wait }
-import ./helpers { figures, says_free, shows }
+import ./helpers { figures, open_workshop, says_free, shows }
 
 with test_tabs
 
@@ -33,8 +33,7 @@ test "keys make no moves behind the help" {
 }
 
 test "someone tying a tangle keeps their place when the lines happen to come free" {
-  tab = open_tab("/")
-  tab.click("Tie your own")
+  tab = open_workshop()
   for button in ["Twist", "Rotate", "Twist"] { tab.press_in(button, "enter") }
 
   wait(1.5s)

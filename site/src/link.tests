@@ -1,5 +1,7 @@
 import test_tabs { css, open_tab, wait }
-import ./helpers { choose, corners, drawing, figures, play, says_free, shows }
+import ./helpers {
+  choose, corners, drawing, figures, open_workshop, play, says_free, shows, total_on,
+}
 
 with test_tabs
 
@@ -7,7 +9,7 @@ test "a link opens its own tangle, which earns nothing on the menu" {
   tab = open_tab("/?tangle=TTRTTRT")
   expect shows(tab, 5, 1, 3) and figures(tab) == ["0", "4", "5"]
   play(tab, "RTTT")
-  expect says_free(tab) and tab.texts(css(".total")) == ["0 of 36 dumplings"]
+  expect says_free(tab) and total_on(tab) == "0 of 36 dumplings"
 }
 
 test "a surprise can be shared, and is forgotten on going back to the menu" {
@@ -37,8 +39,7 @@ test "a link with thousands of rotations opens at once" {
 }
 
 test "a home-made tangle reaches a friend as it was tied, even with a full turn in it" {
-  tab = open_tab("/")
-  tab.click("Tie your own")
+  tab = open_workshop()
   play(tab, "TTRRRRRTRRRRT")
   tab.click("Make it a puzzle")
   friend = open_tab(tab.address(), browser: "friend")

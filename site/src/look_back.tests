@@ -1,5 +1,7 @@
 import test_tabs { BrowserTab, css, open_blank_tab, open_tab, role, wait }
-import ./helpers { choose, figures, painted_on, plant, play, says_free, shows, total_on }
+import ./helpers {
+  choose, figures, is_all_on_screen, moves_on, painted_on, plant, play, says_free, shows, total_on,
+}
 
 with test_tabs
 
@@ -105,7 +107,7 @@ test "playing on in one special doesn't wipe the one that has replaced it" {
   first.click("Look back")
   first.click("Play on from here")
   second.reload()
-  expect figures(first)[0] == "1" and figures(second)[0] == "3"
+  expect moves_on(first) == 1 and moves_on(second) == 3
 }
 
 test "the keys still play after playing on from the start, in the middle of a step" {
@@ -296,14 +298,6 @@ test "a special can be lost too, but the workshop has nothing to win" {
   expect tab.has_text(css(".workshop"), "isn't enough rope") and not warns(tab)
 }
 
-fn is_in_sight(tab: BrowserTab, target: Str, width: Int, height: Int) -> Bool {
-  box = tab.bounding_box(target)
-  box.x >= 0.0
-    and box.y >= 0.0
-    and box.x + box.width <= F64(width)
-    and box.y + box.height <= F64(height)
-}
-
 test "on a phone, the square, Back and Forward stay in sight and in place, however long the list" {
   set_time_limit(120s)
   (width, height) = each((390, 700), (320, 568), (667, 375))
@@ -324,8 +318,10 @@ test "on a phone, the square, Back and Forward stay in sight and in place, howev
     ("Back", 200),
   ] {
     tab.click(target)
-    expect figures(tab)[0] == "{moves}" and tab.bounding_box(css(".stepper")) == place
-    expect [css(".square"), "Back", "Forward"].all(part => is_in_sight(tab, part, width, height))
+    expect moves_on(tab) == moves and tab.bounding_box(css(".stepper")) == place
+    expect [css(".square"), "Back", "Forward"].all(
+      part => is_all_on_screen(tab, part, width, height)
+    )
     expect not tab.bounding_box(css(".square")).overlaps(place)
     expect not tab.overflows_horizontally(css("html"))
   }
@@ -372,7 +368,7 @@ test "the warning is in sight with the move buttons, and neither covers nor shif
   place = tab.bounding_box(css(".moves"))
   tab.click("Twist")
   expect tab.bounding_box(css(".moves")) == place
-    and is_in_sight(tab, css(".lost p"), width, height)
+    and is_all_on_screen(tab, css(".lost p"), width, height)
   expect not tab.bounding_box(css(".lost p")).overlaps(place)
 }
 

@@ -1,5 +1,8 @@
 import test_tabs { BrowserTab, css, open_tab, role, wait }
-import ./helpers { choose, drawing, figures, is_in_sight, painted_on, play, shows, total_on }
+import ./helpers {
+  choose, drawing, figures, is_scrolled_to, moves_on, open_workshop, painted_on, play, shows,
+  total_on,
+}
 
 with test_tabs
 
@@ -7,10 +10,9 @@ const box = "Tie a number"
 const what_to_type = "Type a whole number, a fraction or a decimal, such as 4, −3/5 or 2.25."
 const no_rope = "There isn't enough rope. That number needs more than 30 crossings."
 
-fn open_workshop() -> BrowserTab {
-  tab = open_tab("/")
+fn workshop_with_hint() -> BrowserTab {
+  tab = open_workshop()
   tab.set_frame_rate(4)
-  tab.click("Tie your own")
   tab.click("Hint")
   tab
 }
@@ -29,7 +31,7 @@ fn message_on(tab: BrowserTab) -> Text { tab.texts(css(".number-box .notice")).j
 fn kept_in(tab: BrowserTab) -> Text? { tab.stored(:local, "dumpling-lines.kept.workshop") }
 
 test "3/5 is tied at rest by ordinary moves, which are kept and can be undone" {
-  tab = open_workshop()
+  tab = workshop_with_hint()
   tie(tab, "3/5")
   expect figures(tab) == ["8", "6"] and hints(tab, "3/5") and shows(tab, 6, 3, 5)
   expect tab.is_visible("It would take 7 moves to undo.") and tab.value(box) == ""
@@ -47,7 +49,7 @@ test "3/5 is tied at rest by ordinary moves, which are kept and can be undone" {
 }
 
 test "a number replaces the moves that were there" {
-  tab = open_workshop()
+  tab = workshop_with_hint()
   play(tab, "TTT")
   for text in ["6/4", "1.5"] {
     tie(tab, text)
@@ -61,7 +63,7 @@ test "a number replaces the moves that were there" {
 }
 
 test "Enter ties a negative number, which can be made a puzzle" {
-  tab = open_workshop()
+  tab = workshop_with_hint()
   tab.type(box, each(" -3/7 ", "−3/7"))
   tab.press("enter")
   expect figures(tab) == ["10", "7"] and shows(tab, 7, -3, 7) and tab.is_focused(box)
@@ -71,7 +73,7 @@ test "Enter ties a negative number, which can be made a puzzle" {
 }
 
 test "decimals, 1/0 and 0 can be tied" {
-  tab = open_workshop()
+  tab = workshop_with_hint()
   tie(tab, "2.25")
   expect figures(tab) == ["12", "9"] and hints(tab, "9/4") and shows(tab, 9, 9, 4)
   tie(tab, "-0.5")
@@ -85,7 +87,7 @@ test "decimals, 1/0 and 0 can be tied" {
 
 test "30 takes all the rope, and a number that needs more changes nothing" {
   set_time_limit(120s)
-  tab = open_workshop()
+  tab = workshop_with_hint()
   tie(tab, "30")
   expect figures(tab) == ["30", "30"] and tab.is_disabled("Twist")
   expect not tab.is_visible("Make it a puzzle")
@@ -106,14 +108,14 @@ test "30 takes all the rope, and a number that needs more changes nothing" {
 
 test "the longest and most crowded recipes are drawn with their numbers" {
   set_time_limit(120s)
-  tab = open_workshop()
+  tab = workshop_with_hint()
   (top, bottom, moves) = each((-15, 1, 44), (1, 15, 43), (-1, 30, 31), (-10946, 6765, 41))
   tie(tab, "{top}/{bottom}")
-  expect figures(tab)[0] == "{moves}" and drawing(tab).has_fraction(top, bottom)
+  expect moves_on(tab) == moves and drawing(tab).has_fraction(top, bottom)
 }
 
 test "typing sets off no keys, and what isn't a number stays to be corrected" {
-  tab = open_workshop()
+  tab = workshop_with_hint()
   if each(false, true) { tab.click("Hint") }
   hint_count = tab.count(css(".hint"))
   tie(tab, "2")
@@ -135,7 +137,7 @@ test "typing sets off no keys, and what isn't a number stays to be corrected" {
 }
 
 test "a second press after a number is tied does nothing, and any other empty box is refused" {
-  tab = open_workshop()
+  tab = workshop_with_hint()
   tab.type(box, "3/5")
   for _ in 0..2 { tab.press("enter") }
 
@@ -155,7 +157,7 @@ type Use = type_number | type_junk | type_and_erase | press | rotate
 // Every run of three uses is tried, and each is followed by two more presses.
 test "a press shows a message exactly when it's the box's text that was refused" {
   set_time_limit(120s)
-  tab = open_workshop()
+  tab = workshop_with_hint()
   uses = [each(Use.all), each(Use.all), each(Use.all), :press, :press]
   var is_number = false, is_tied = false, is_refused = false, moves = 0
   for use in uses {
@@ -176,12 +178,12 @@ test "a press shows a message exactly when it's the box's text that was refused"
       }
     }
 
-    expect figures(tab)[0] == "{moves}" and (message_on(tab) != "") == is_refused
+    expect moves_on(tab) == moves and (message_on(tab) != "") == is_refused
   }
 }
 
 test "a message outlasts a film, goes when the tangle changes, and doesn't come back with it" {
-  tab = open_workshop()
+  tab = workshop_with_hint()
   tab.click("Twist")
   tie(tab, "31")
   wait(2s)
@@ -194,7 +196,7 @@ test "a message outlasts a film, goes when the tangle changes, and doesn't come 
 }
 
 test "a message outlasts a pull, and a Twist takes it away but leaves the text" {
-  tab = open_workshop()
+  tab = workshop_with_hint()
   play(tab, "TRT")
   tie(tab, "31")
   for button in ["Pull them tight", "Put them back"] {
@@ -210,7 +212,7 @@ test "a message outlasts a pull, and a Twist takes it away but leaves the text" 
 }
 
 test "leaving the workshop keeps its moves, and forgets all that the box knew" {
-  tab = open_workshop()
+  tab = workshop_with_hint()
   tie(tab, "3/5")
   choose(tab, 5)
   tab.click("Tie your own")
@@ -223,7 +225,7 @@ test "leaving the workshop keeps its moves, and forgets all that the box knew" {
 }
 
 test "a number puts away a film or a pull, and a refusal doesn't" {
-  tab = open_workshop()
+  tab = workshop_with_hint()
   tab.click("Twist")
   tie(tab, "-0.5")
   expect shows(tab, 2, -1, 2)
@@ -258,7 +260,7 @@ test "a number, even 0, leaves what's kept of an order, a special and the scores
   }
 
   tab.visit("/?tangle=TTRT")
-  expect figures(tab)[0] == "1" and shows(tab, 3, -2, 1)
+  expect moves_on(tab) == 1 and shows(tab, 3, -2, 1)
 }
 
 test "on a phone, tying 22/7 leaves the orders and the score alone" {
@@ -275,13 +277,13 @@ test "on a phone, tying 22/7 leaves the orders and the score alone" {
   expect not tab.overflows_horizontally(css("html"))
   choose(tab, 8)
   tab.click("Hint")
-  expect tab.is_visible("Khinkali") and hints(tab, "2/3") and figures(tab)[0] == "2"
+  expect tab.is_visible("Khinkali") and hints(tab, "2/3") and moves_on(tab) == 2
   expect total_on(tab) == "3 of 36 dumplings" and not tab.is_visible(box)
 }
 
 test "on a small screen, a refusal comes into sight, and so does a tangle that's been tied" {
   set_time_limit(120s)
-  tab = open_workshop()
+  tab = workshop_with_hint()
   (width, height) = each((320, 568), (390, 700), (667, 375))
   tab.resize(width, height)
   tab.paste(box, "9".repeat(200))
@@ -293,11 +295,11 @@ test "on a small screen, a refusal comes into sight, and so does a tangle that's
   wait(500ms)
   tab.press("enter")
   wait(500ms)
-  expect message_on(tab) == no_rope and is_in_sight(tab, role(:alert), height)
-  expect is_in_sight(tab, box, height) and not tab.overflows_horizontally(css("html"))
+  expect message_on(tab) == no_rope and is_scrolled_to(tab, role(:alert), height)
+  expect is_scrolled_to(tab, box, height) and not tab.overflows_horizontally(css("html"))
   tie(tab, "-3/5")
   wait(500ms)
-  expect is_in_sight(tab, css(".square"), height)
+  expect is_scrolled_to(tab, css(".square"), height)
 }
 
 test "the help mentions the box" {

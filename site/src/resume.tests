@@ -1,5 +1,7 @@
 import test_tabs { css, open_blank_tab, open_tab }
-import ./helpers { choose, figures, painted_on, plant, play, says_free, shows, total_on }
+import ./helpers {
+  choose, figures, moves_on, open_workshop, painted_on, plant, play, says_free, shows, total_on,
+}
 
 with test_tabs
 
@@ -14,7 +16,7 @@ test "an unfinished special can be resumed from the menu, with its link, until i
   expect tab.address() == "/?tangle=TTRTT" and shows(tab, 5, 1, 3)
   expect figures(tab) == ["2", "6", "5"]
   play(tab, "RTTT")
-  expect says_free(tab) and figures(tab)[0] == "6"
+  expect says_free(tab) and moves_on(tab) == 6
   expect not tab.is_visible(resume) and total_on(tab) == "0 of 36 dumplings"
 }
 
@@ -29,7 +31,7 @@ test "the surprise that's resumed is the last one with a move" {
   tab.click("Surprise me")
   expect tab.address() != left.0
   tab.click(resume)
-  expect (tab.address(), figures(tab), painted_on(tab)) == left and figures(tab)[0] == "1"
+  expect (tab.address(), figures(tab), painted_on(tab)) == left and moves_on(tab) == 1
   tab.click("Start over")
   expect not tab.is_visible(resume)
 }
@@ -50,14 +52,13 @@ test "an Undo takes the button away with the last move, and brings it back from 
 }
 
 test "a home-made puzzle with a full turn in it can be resumed" {
-  tab = open_tab("/")
-  tab.click("Tie your own")
+  tab = open_workshop()
   play(tab, "TRRRRT")
   tab.click("Make it a puzzle")
   play(tab, "RT")
   choose(tab, 1)
   tab.click(resume)
-  expect tab.address() == "/?tangle=TT" and shows(tab, 3, 1, 2) and figures(tab)[0] == "2"
+  expect tab.address() == "/?tangle=TT" and shows(tab, 3, 1, 2) and moves_on(tab) == 2
 }
 
 test "there's no button for moves that would be dropped" {
@@ -87,14 +88,14 @@ test "a special can be resumed though the browser stores nothing" {
   play(tab, "RT")
   choose(tab, 1)
   tab.click(resume)
-  expect shows(tab, 4, 2, 3) and figures(tab)[0] == "2"
+  expect shows(tab, 4, 2, 3) and moves_on(tab) == 2
 }
 
 test "the button follows another tab, and opens the moves that were made there" {
   (first, second) = (open_tab(each("/", "/?tangle=TTT")), open_tab("/?tangle=TTT"))
   play(second, "RT")
   first.click(resume)
-  expect shows(first, 4, 2, 3) and figures(first)[0] == "2"
+  expect shows(first, 4, 2, 3) and moves_on(first) == 2
   second.click("Start over")
   expect not first.is_visible(resume)
 }

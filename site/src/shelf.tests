@@ -1,9 +1,9 @@
 import test_tabs { BrowserTab, css, open_blank_tab, open_tab, wait }
-import ./helpers { choose, figures, painted_on, plant, play, says_free, shows, total_on }
+import ./helpers {
+  choose, figures, moves_on, open_workshop, painted_on, plant, play, says_free, shows, total_on,
+}
 
 with test_tabs
-
-fn moves_on(tab: BrowserTab) -> Int { figures(tab)[0].to_int() else panic("there's no count") }
 
 test "a round is as it was left, and its moves can be undone and count toward the score" {
   tab = open_tab("/")
@@ -40,8 +40,7 @@ test "a move is kept while the carts are still moving, and so is an Undo, even o
 }
 
 test "the workshop keeps its tangle until Start over, which wipes no other round" {
-  tab = open_tab("/")
-  tab.click("Tie your own")
+  tab = open_workshop()
   play(tab, "TTRT")
   tab.reload()
   expect shows(tab, 3, 1, 2) and figures(tab) == ["4", "3"]
@@ -59,8 +58,7 @@ test "the workshop keeps its tangle until Start over, which wipes no other round
 }
 
 test "the workshop is kept at zero, and its pull isn't" {
-  tab = open_tab("/")
-  tab.click("Tie your own")
+  tab = open_workshop()
   play(tab, "TRT")
   tab.click("Pull them tight")
   wait(5s)
@@ -90,8 +88,7 @@ test "the special that's kept is the last one with a move, and its link has none
 }
 
 test "a home-made puzzle with a full turn in it keeps its moves through a reload" {
-  tab = open_tab("/")
-  tab.click("Tie your own")
+  tab = open_workshop()
   play(tab, "TRRRRT")
   tab.click("Make it a puzzle")
   play(tab, "RT")

@@ -1,5 +1,5 @@
 import test_tabs { BrowserTab, css, open_tab, wait }
-import ./helpers { choose, is_in_sight, painted_on, play }
+import ./helpers { choose, is_scrolled_to, painted_on, play }
 import ./point { Point }
 import ./reader { read_crossing_places }
 
@@ -70,12 +70,12 @@ test "on any screen, the square is in sight when the lines come free and while t
   for key in keys.chars { tab.press("{key}") }
 
   wait(2s)
-  expect is_in_sight(tab, css(".square"), height)
+  expect is_scrolled_to(tab, css(".square"), height)
   for button in ["Pull them tight", "Put them back"] {
     // The player may have scrolled further than it takes to reach the button.
     tab.scroll_by(button, 0.0, 200.0)
     tab.click(button)
     wait(500ms)
-    expect is_in_sight(tab, css(".square"), height)
+    expect is_scrolled_to(tab, css(".square"), height)
   }
 }

@@ -1,5 +1,7 @@
 import test_tabs { BrowserTab, css, open_blank_tab, open_tab, wait }
-import ./helpers { choose, figures, painted_on, plant, play, shows, total_on }
+import ./helpers {
+  choose, figures, moves_on, open_workshop, painted_on, plant, play, shows, total_on,
+}
 
 with test_tabs
 
@@ -42,10 +44,10 @@ test "no one press costs a round more than a move, once an Undo has put right an
     tab.reload()
     tab.click(way_back)
     tab.click(css("button", text: button))
-    if figures(tab)[0] == "0" { tab.press("u") }
+    if moves_on(tab) == 0 { tab.press("u") }
     tab.reload()
     tab.click(way_back)
-    expect figures(tab)[0] is "2" | "3" | "4"
+    expect moves_on(tab) is 2 | 3 | 4
   }
 }
 
@@ -67,7 +69,7 @@ test "the chance ends with a move, and with a reload" {
   tab = manti_after("RT")
   for button in ["Start over", "Twist", "Undo"] { tab.click(button) }
 
-  expect figures(tab)[0] == "0" and tab.is_disabled("Undo")
+  expect moves_on(tab) == 0 and tab.is_disabled("Undo")
   play(tab, "RT")
   tab.click("Start over")
   tab.reload()
@@ -96,8 +98,7 @@ test "the chance ends on leaving the round or tying a number, and with nothing e
 }
 
 test "the workshop comes back even from zero, at rest and without its pull" {
-  tab = open_tab("/")
-  tab.click("Tie your own")
+  tab = open_workshop()
   for button in ["Twist", "Rotate", "Twist"] { tab.click(button) }
 
   if each(false, true) {
@@ -129,7 +130,7 @@ test "undoing Start over in one special doesn't wipe the one that has replaced i
   play(second, "R")
   first.click("Undo")
   second.reload()
-  expect figures(first)[0] == "2" and figures(second)[0] == "1"
+  expect moves_on(first) == 2 and moves_on(second) == 1
 }
 
 test "starting a finished puzzle over can't be undone, even while the win is being shown" {
@@ -139,7 +140,7 @@ test "starting a finished puzzle over can't be undone, even while the win is bei
   tab.click("Start over")
   expect tab.is_disabled("Undo")
   tab.press("u")
-  expect figures(tab)[0] == "0" and total_on(tab) == "3 of 36 dumplings"
+  expect moves_on(tab) == 0 and total_on(tab) == "3 of 36 dumplings"
 }
 
 test "undoing Start over in a special brings back its move, and the menu's button" {
@@ -149,5 +150,5 @@ test "undoing Start over in a special brings back its move, and the menu's butto
   tab.click("Start over")
   expect not tab.is_visible("Resume the special")
   tab.click("Undo")
-  expect figures(tab)[0] == "1" and tab.is_visible("Resume the special")
+  expect moves_on(tab) == 1 and tab.is_visible("Resume the special")
 }

@@ -1,7 +1,7 @@
 // Plays in two tabs at random, and compares each with a plain model of what's to be kept.
 import random
 import test_tabs { BrowserTab, css, open_tab, wait }
-import ./helpers { choose, figures, painted_on, says_free }
+import ./helpers { choose, moves_on, painted_on, says_free }
 import ./letters { moves_for }
 import ./reader { read_weave }
 import ./weave { weave_after }
@@ -135,7 +135,7 @@ fn act(what: Act, goal: Place, tab: BrowserTab, edit seat: Seat, edit model: Mod
 fn compare(tab: BrowserTab, seat: Seat, model: Model) {
   moves = moves_for(seat.place.setup + seat.moves)
   expect tab.texts(css(".ticket h2")) == [seat.place.title]
-  expect figures(tab)[0] == "{seat.moves.size}" and says_free(tab) == seat.is_finished()
+  expect moves_on(tab) == seat.moves.size and says_free(tab) == seat.is_finished()
   expect read_weave(painted_on(tab)) == weave_after(moves)
   expect tab.is_enabled("Undo") == seat.can_undo()
   expect tab.is_enabled("Start over") == (seat.moves != "")

@@ -1,13 +1,7 @@
-import test_tabs { BrowserTab, css, open_tab, wait }
-import ./helpers { figures, play, says_free, shows }
+import test_tabs { css, wait }
+import ./helpers { figures, open_workshop, play, says_free, shows }
 
 with test_tabs
-
-fn open_workshop() -> BrowserTab {
-  tab = open_tab("/")
-  tab.click("Tie your own")
-  tab
-}
 
 test "a tangle of one's own becomes a puzzle with a link" {
   tab = open_workshop()
