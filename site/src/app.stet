@@ -5,7 +5,7 @@ import ./controls { LostNotice, MoveButtons, Tools }
 import ./game
 import ./hint { Hint, HintButton }
 import ./keys
-import ./look_back { LookBack, LookBackButton }
+import ./look_back_panel { LookBackButton, LookBackPanel }
 import ./market { Lanterns }
 import ./number_box { NumberBox }
 import ./play { Play }
@@ -64,7 +64,7 @@ view Page() {
     <div class="side">
       <Ticket/>
       if watch.replay is some(replay) {
-        <LookBack replay={replay}/>
+        <LookBackPanel replay={replay}/>
       } else if shown.win is some(win) and game.puzzle is some(puzzle) {
         <Verdict win={win} par={puzzle.par}/>
       } else {

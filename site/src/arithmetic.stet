@@ -1,8 +1,7 @@
-// The words of the hint and of a look back: what each move does to the fraction, and which is best.
+// The words of the hint: what each move does to the fraction, and which is best.
 import ./fraction { Fraction, Move }
 import ./knot { knot_of }
 import ./puzzle { has_rope_to_finish }
-import ./slips { Entry, total_cost }
 import ./solver { shortest_way }
 import ./tangle { Tangle }
 
@@ -36,35 +35,10 @@ pub fn advice_for(tangle: Tangle) -> Text {
 }
 
 // Why this move is the best one.
-fn reason_for(move: Move, fraction: Fraction) -> Str {
+pub fn reason_for(move: Move, fraction: Fraction) -> Str {
   match move {
     :twist => "adding 1 takes a negative number up toward zero"
     :rotate if fraction.is_infinite() => "no twist can change 1/0"
     :rotate => "adding 1 takes a positive number away from zero"
-  }
-}
-
-// `next` is the move that the list goes on with.
-pub fn comment_on_step(step: Int, fraction: Fraction, next: Entry?) -> Text {
-  when = if step == 0 { "At the start" } else { "After move {step}" }
-  place = "{when}, the fraction is {fraction.label()}"
-  if fraction.is_zero() { return "{place}, so the lines are free." }
-  entry = next else return "{place}. That's as far as you've gone."
-  if not entry.is_slip() {
-    return "{place}. Next is {title_of(entry.move)}, the best move here."
-  }
-
-  better: Move = if entry.move == :twist { :rotate } else { :twist }
-  "{place}. Move {step + 1} was a slip. {title_of(better)} was better, since {reason_for(better, fraction)}."
-}
-
-pub fn sum_up_slips(entries: [Entry]) -> Text {
-  slips = entries.count(entry => entry.is_slip())
-  if slips == 0 { return "You made no slips." }
-  cost = total_cost(entries).with_noun("move", "moves")
-  if slips == 1 {
-    "You made 1 slip, which cost {cost}."
-  } else {
-    "You made {slips} slips, which cost {cost} in all."
   }
 }

@@ -38,8 +38,8 @@ fn hidden_in(curves: Curves) -> (Int, Int) {
   (by_hands, by_carts)
 }
 
-// Returns the weaves that are painted until the ropes come to rest, without repeats.
-fn watch(edit play: Play) -> List<Text> {
+// The weaves that are painted until the ropes come to rest, without repeats.
+fn weaves_until_rest(edit play: Play) -> List<Text> {
   var weaves = List<Text>()
   loop {
     weave = read_weave(paths_of(Curves.of(play.frame())))
@@ -53,8 +53,8 @@ fn check_move_and_undo(setup: [Move], move: Move) {
   (before, after) = (weave_after(setup), weave_after(setup + [move]))
   weaves: List<Text> = if move == :twist { [before, after] } else { [before] }
   var play = at_rest_after(setup)
-  expect play.make(move) and watch(edit play) == weaves
-  expect play.undo() and watch(edit play) == weaves.reversed()
+  expect play.make(move) and weaves_until_rest(edit play) == weaves
+  expect play.undo() and weaves_until_rest(edit play) == weaves.reversed()
 }
 
 test "the right rope is on top in every frame of a move and of its Undo" (setup: [Move; 7]) {
@@ -173,7 +173,7 @@ test "moves and Undos that interrupt each other are shown in order" (
     }
   }
 
-  weaves = watch(edit play)
+  weaves = weaves_until_rest(edit play)
   for weave in weaves { expect story.goes_on_to(weave) }
 
   expect weaves.last() == story.ending()

@@ -8,7 +8,7 @@ import ./tug
 
 pub view Verdict(win: Win, par: Int) {
   // On a small screen, giving its button the focus scrolls the free lines out of sight.
-  task look_back { show_square() }
+  task keep_square_in_sight { show_square() }
 
   <section class="verdict" aria-label="Result">
     <header>

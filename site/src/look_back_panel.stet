@@ -1,11 +1,12 @@
-// The buttons and the list for looking back over a round.
+// The buttons, the list and the sentences for looking back over a round.
 import browser
 import icons { Icon }
-import ./arithmetic { comment_on_step, sum_up_slips, title_of }
+import ./arithmetic { reason_for, title_of }
+import ./fraction { Fraction, Move }
 import ./game
 import ./replay { Replay, Way }
 import ./shown
-import ./slips { Entry }
+import ./slips { Entry, total_cost }
 import ./watch
 
 pub view LookBackButton() {
@@ -16,7 +17,7 @@ pub view LookBackButton() {
   }
 }
 
-pub view LookBack(replay: Replay) {
+pub view LookBackPanel(replay: Replay) {
   live step = replay.step()
   live yours = replay.yours
   live entries: List<Entry> = replay.listed()
@@ -92,4 +93,29 @@ view Listing(entries: [Entry], step: Int) {
       </li>
     }
   </ol>
+}
+
+// `next` is the move that the list goes on with.
+fn comment_on_step(step: Int, fraction: Fraction, next: Entry?) -> Text {
+  when = if step == 0 { "At the start" } else { "After move {step}" }
+  place = "{when}, the fraction is {fraction.label()}"
+  if fraction.is_zero() { return "{place}, so the lines are free." }
+  entry = next else return "{place}. That's as far as you've gone."
+  if not entry.is_slip() {
+    return "{place}. Next is {title_of(entry.move)}, the best move here."
+  }
+
+  better: Move = if entry.move == :twist { :rotate } else { :twist }
+  "{place}. Move {step + 1} was a slip. {title_of(better)} was better, since {reason_for(better, fraction)}."
+}
+
+fn sum_up_slips(entries: [Entry]) -> Text {
+  slips = entries.count(entry => entry.is_slip())
+  if slips == 0 { return "You made no slips." }
+  cost = total_cost(entries).with_noun("move", "moves")
+  if slips == 1 {
+    "You made 1 slip, which cost {cost}."
+  } else {
+    "You made {slips} slips, which cost {cost} in all."
+  }
 }
