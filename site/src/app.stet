@@ -5,18 +5,18 @@ import ./controls { LostNotice, MoveButtons, Tools }
 import ./game
 import ./hint { Hint, HintButton }
 import ./keys
+import ./look_back { LookBack }
 import ./look_back_panel { LookBackButton, LookBackPanel }
+import ./looking_back
 import ./market { Lanterns }
 import ./number_box { NumberBox }
 import ./play { Play }
-import ./replay { Replay }
 import ./shelf
 import ./shown
 import ./square { Square }
 import ./ticket { Ticket }
 import ./tug
 import ./verdict { Verdict }
-import ./watch
 import ./workshop { Workshop }
 
 // Filming a twist or a pull takes hundreds of steps of physics, which Wasm does several times
@@ -29,7 +29,7 @@ claim never uses Storage.set except [game.save_score, shelf.put]
 // Only a move saves a score, so opening a round can't.
 claim never uses game.save_score except [game.make]
 
-// Only watching keeps nothing. Of these, a move, an Undo and Start over do nothing in a look back.
+// Looking back keeps nothing. Of these, a move, an Undo and Start over do nothing in a look back.
 claim never uses shelf.put except [
   game.make,
   game.undo,
@@ -46,14 +46,14 @@ claim never uses game.begin except [game.serve, game.arrive, game.start_over, ga
 // These functions' claims keep a pull to free lines, and nothing on the page goes around them.
 claim never uses tug.pull except [game.pull_tight]
 
-// A Replay moves a Play of its own, which is never pulled.
-claim never uses Play.make except [game.make_and_show, Replay.forward]
-claim never uses Play.undo except [game.undo, Replay.back]
-claim never uses Play.jump except [Play.resumed, Replay.go_to]
-claim never uses Play.cut_back except [game.play_on, Replay.go_to]
+// A LookBack moves a Play of its own, which is never pulled.
+claim never uses Play.make except [game.make_and_show, LookBack.forward]
+claim never uses Play.undo except [game.undo, LookBack.back]
+claim never uses Play.jump except [Play.resumed, LookBack.go_to]
+claim never uses Play.cut_back except [game.play_on, LookBack.go_to]
 
 view Page() {
-  <main class="dark" class.is_looking_back={watch.is_open} on.keydown={keys.press(event)}>
+  <main class="dark" class.is_looking_back={looking_back.is_open} on.keydown={keys.press(event)}>
     <Lanterns/>
     <header id="title">
       <h1>"Untangle the " <em>"Dumpling Lines"</em></h1>
@@ -63,8 +63,8 @@ view Page() {
     <div class="stage"><Square/></div>
     <div class="side">
       <Ticket/>
-      if watch.replay is some(replay) {
-        <LookBackPanel replay={replay}/>
+      if looking_back.current is some(look_back) {
+        <LookBackPanel look_back={look_back}/>
       } else if shown.win is some(win) and game.puzzle is some(puzzle) {
         <Verdict win={win} par={puzzle.par}/>
       } else {

@@ -3,9 +3,9 @@ import icons { Icon }
 import ./arithmetic { title_of }
 import ./fraction { Move }
 import ./game
+import ./looking_back
 import ./shown
 import ./tangle { most_crossings }
-import ./watch
 
 table effect_of(move: Move) -> Str {
   :twist  => "Swap the two carts on the right"
@@ -40,7 +40,7 @@ pub view MoveButtons() {
 // It hangs at the top of the screen, where it shifts nothing, and is seen on a phone too.
 pub view LostNotice() {
   <div class="lost" aria-live="polite">
-    if game.is_lost and not watch.is_open {
+    if game.is_lost and not looking_back.is_open {
       <p class="notice">
         "This round can't be won with the rope that's left. Use Undo, or Look back to see why."
       </p>

@@ -5,15 +5,15 @@ import storage
 import ./curve { Curves }
 import ./fraction { Move }
 import ./link { has_link, linked_order, show_in_address }
+import ./look_back { LookBack, has_look_back }
+import ./looking_back
 import ./motion { each_frame, wants_stillness }
 import ./order { Order, surprise }
 import ./play { Play, Score }
 import ./recipe { Refusal, workshop_for }
-import ./replay { Replay, can_replay }
 import ./scores { Scores }
 import ./shelf
 import ./tug
-import ./watch
 
 live saved = storage.slot("dumpling-lines.scores", Scores {})
 pub live scores = @saved.value
@@ -48,7 +48,7 @@ task arrive {
 // Every round is opened here, with the moves that are kept for it. The one that's under way is left
 // as it is, with any chance to undo Start over, unless it's wanted `afresh`.
 fn open(order: Order, afresh: Bool = false) {
-  watch.close()
+  looking_back.close()
   if afresh or order != @order or @play.is_over() { begin(shelf.open(order)) }
   shelf.mark_as_open(@play)
 }
@@ -75,10 +75,10 @@ pub fn serve_surprise() { serve(:special(surprise(Random.below(1_000_000_000))))
 // The moves that are kept may be another tab's, even if this special is the round under way.
 pub fn resume_special() { serve(:special(shelf.special else return), afresh: true) }
 
-pub live can_start_over = not watch.is_open and @has_moves
+pub live can_start_over = not looking_back.is_open and @has_moves
 
 pub fn start_over() {
-  claim if old watch.is_open { begin never called and shelf.put never called }
+  claim if old looking_back.is_open { begin never called and shelf.put never called }
 
   if not @can_start_over { return }
   before = @play.set_aside()
@@ -112,9 +112,9 @@ pub fn make(move: Move) {
 // runtime run other code, and the prover can't tell what that calls.
 fn make_and_show(move: Move) -> Bool {
   claim after Play.make returned true { tug.forget called }
-  claim if old watch.is_open { not result and Play.make never called }
+  claim if old looking_back.is_open { not result and Play.make never called }
 
-  if watch.is_open or not @play.make(move) { return false }
+  if looking_back.is_open or not @play.make(move) { return false }
   @wiped = none
   show_change()
   true
@@ -122,15 +122,15 @@ fn make_and_show(move: Move) -> Bool {
 
 fn save_score(score: Score) { @saved.change(scores => scores.record(score)) }
 
-pub live can_undo = not watch.is_open and (@has_moves or @wiped is not none)
+pub live can_undo = not looking_back.is_open and (@has_moves or @wiped is not none)
 
 pub fn undo() {
   claim after Play.undo returned true { tug.forget called }
-  claim if old watch.is_open {
+  claim if old looking_back.is_open {
     Play.undo never called and begin never called and shelf.put never called
   }
 
-  if watch.is_open { return }
+  if looking_back.is_open { return }
   if @wiped is some(before) {
     begin(before)
   } else {
@@ -152,17 +152,17 @@ pub fn pull_tight() {
   if @play.win() is not none { tug.pull(Curves.of(@play.frame())) }
 }
 
-pub live can_look_back = not watch.is_open and can_replay(@play)
+pub live can_look_back = not looking_back.is_open and has_look_back(@play)
 
-pub fn look_back() {
-  watch.open(Replay.of(@play) else return)
+pub fn open_look_back() {
+  looking_back.open(LookBack.of(@play) else return)
   @play.skip_to_end()
   tug.forget()
   Window.scroll("html", 0, 0)
 }
 
 pub fn back_to_game() {
-  watch.close()
+  looking_back.close()
 
   // After a win, the verdict takes the focus.
   if @can_look_back and not @play.is_over() { Window.focus("look-back") }
@@ -170,12 +170,12 @@ pub fn back_to_game() {
 }
 
 pub fn play_on() {
-  claim before Play.cut_back { last Replay.can_play_on returned true }
+  claim before Play.cut_back { last LookBack.can_play_on returned true }
 
-  replay = watch.replay else return
-  if not replay.can_play_on() { return }
+  look_back = looking_back.current else return
+  if not look_back.can_play_on() { return }
 
-  @play.cut_back(replay.step())
+  @play.cut_back(look_back.step())
   shelf.keep_unless_replaced(@play)
   back_to_game()
 }

@@ -2,7 +2,7 @@
 import widgets/shortcuts { Command }
 import ./game
 import ./hint
-import ./watch
+import ./looking_back
 
 pub type Shortcut = twist | rotate | undo | hint | look_back | back | forward | back_to_game
 
@@ -21,7 +21,11 @@ const look_back_commands: List<Command<Shortcut>> = [
   Command { id: :back_to_game, label: "Back to the game", keys: "escape" },
 ]
 
-pub live commands = if watch.is_open { game_commands + look_back_commands } else { game_commands }
+pub live commands = if looking_back.is_open {
+  game_commands + look_back_commands
+} else {
+  game_commands
+}
 
 var listener = shortcuts.Listener()
 
@@ -33,9 +37,9 @@ pub fn press(event: KeyEvent) {
     :rotate => game.make(:rotate)
     :undo => game.undo()
     :hint => hint.toggle()
-    :look_back => if watch.is_open { game.back_to_game() } else { game.look_back() }
-    :back => watch.back()
-    :forward => watch.forward()
+    :look_back => if looking_back.is_open { game.back_to_game() } else { game.open_look_back() }
+    :back => looking_back.back()
+    :forward => looking_back.forward()
     :back_to_game => game.back_to_game()
   }
 }

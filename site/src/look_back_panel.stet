@@ -4,30 +4,30 @@ import icons { Icon }
 import ./arithmetic { reason_for, title_of }
 import ./fraction { Fraction, Move }
 import ./game
-import ./replay { Replay, Way }
+import ./look_back { LookBack, Way }
+import ./looking_back
 import ./shown
 import ./slips { Entry, total_cost }
-import ./watch
 
 pub view LookBackButton() {
   if game.can_look_back {
-    <button id="look-back" on.click={game.look_back()}>
+    <button id="look-back" on.click={game.open_look_back()}>
       <Icon name={icons.history}/>"Look back"
     </button>
   }
 }
 
-pub view LookBackPanel(replay: Replay) {
-  live step = replay.step()
-  live yours = replay.yours
-  live entries: List<Entry> = replay.listed()
+pub view LookBackPanel(look_back: LookBack) {
+  live step = look_back.step()
+  live yours = look_back.yours
+  live entries: List<Entry> = look_back.listed()
 
   // At the ends these aren't disabled, since that would take the focus away from them.
   <div class="stepper">
-    <button aria-disabled={@step == 0} on.click={watch.back()}>
+    <button aria-disabled={@step == 0} on.click={looking_back.back()}>
       <Icon name={icons.arrow_left}/>"Back"
     </button>
-    <button autofocus aria-disabled={@step == @entries.size} on.click={watch.forward()}>
+    <button autofocus aria-disabled={@step == @entries.size} on.click={looking_back.forward()}>
       "Forward"<Icon name={icons.arrow_right}/>
     </button>
   </div>
@@ -37,20 +37,20 @@ pub view LookBackPanel(replay: Replay) {
     </p>
     <div class="tools">
       <button on.click={game.back_to_game()}>"Back to the game"</button>
-      if replay.can_play_on() {
+      if look_back.can_play_on() {
         <button on.click={game.play_on()}>"Play on from here"</button>
       }
     </div>
     <div class="ways" role="group" aria-label="Which moves">
       for way in Way.all key way {
-        <button aria-pressed={way == replay.way} on.click={watch.switch_to(way)}>
+        <button aria-pressed={way == look_back.way} on.click={looking_back.switch_to(way)}>
           {way.title}
         </button>
       }
     </div>
     <p class="summary">
       {sum_up_slips(@yours)}
-      if replay.lost_at is some(number) {
+      if look_back.lost_at is some(number) {
         " From your move {number} on, the round can't be won with the rope that's left."
       }
     </p>
@@ -80,7 +80,7 @@ view Listing(entries: [Entry], step: Int) {
           aria-current={if i + 1 == step { "step" } else { "false" }}
           on.click={
             @pressed = i + 1
-            watch.go_to(i + 1)
+            looking_back.go_to(i + 1)
           }
         >
           <span class="count">"{i + 1}. "</span>

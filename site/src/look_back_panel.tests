@@ -21,7 +21,7 @@ fn step(tab: BrowserTab, button: Str) {
   wait(1.5s)
 }
 
-fn looking_back(dish: Int, moves: Str) -> BrowserTab {
+fn look_back_after(dish: Int, moves: Str) -> BrowserTab {
   tab = open_tab("/")
   tab.set_frame_rate(10)
   choose(tab, dish)
@@ -31,7 +31,7 @@ fn looking_back(dish: Int, moves: Str) -> BrowserTab {
 }
 
 test "a look back lists the moves, opens just before the slip, and steps from there" {
-  tab = looking_back(5, "RTTRTRTTT")
+  tab = look_back_after(5, "RTTRTRTTT")
   expect tab.texts(css("#listing b")).join(" ") == "−1/2 1/2 3/2 −2/3 1/3 −3 −2 −1 0"
   expect slips(tab) == ["3. Slip, costs 4"]
     and summary(tab) == "You made 1 slip, which cost 4 moves."
@@ -53,7 +53,7 @@ test "a look back lists the moves, opens just before the slip, and steps from th
 }
 
 test "the shortest way can be watched to its end, and earns nothing" {
-  tab = looking_back(5, "RTTRTRTTT")
+  tab = look_back_after(5, "RTTRTRTTT")
   tab.click(row(6))
   tab.click("Shortest way")
   expect shows(tab, 3, 1, 2) and figures(tab) == ["2", "5", "3"] and slips(tab) == []
@@ -74,7 +74,7 @@ test "the shortest way can be watched to its end, and earns nothing" {
 }
 
 test "playing on takes back the later moves, and keeps the score until it's beaten" {
-  tab = looking_back(5, "RTTRTRTTT")
+  tab = look_back_after(5, "RTTRTRTTT")
   tab.click("Play on from here")
   for _ in 0..2 {
     expect not is_looking_back(tab) and shows(tab, 3, 1, 2) and figures(tab) == ["2", "5", "3"]
@@ -90,7 +90,7 @@ test "playing on takes back the later moves, and keeps the score until it's beat
 }
 
 test "playing on is offered on your own moves alone, at every step but the last" {
-  tab = looking_back(5, "RTR")
+  tab = look_back_after(5, "RTR")
   for count in 0..=3 {
     expect tab.is_visible("Play on from here") == (count < 3)
     tab.click("Shortest way")
@@ -111,7 +111,7 @@ test "playing on in one special doesn't wipe the one that has replaced it" {
 }
 
 test "the keys still play after playing on from the start, in the middle of a step" {
-  tab = looking_back(2, "RT")
+  tab = look_back_after(2, "RT")
   for key in ["right", "left"] { tab.press(key) }
 
   tab.press_in("Play on from here", "enter")
@@ -121,7 +121,7 @@ test "the keys still play after playing on from the start, in the middle of a st
 }
 
 test "several slips are added up, and the look back opens before the first" {
-  tab = looking_back(4, "RRTRTRTTT")
+  tab = look_back_after(4, "RRTRTRTTT")
   expect slips(tab) == ["2. Slip, costs 2", "3. Slip, costs 4"]
   expect summary(tab) == "You made 2 slips, which cost 6 moves in all."
   expect shows(tab, 3, -2, 1) and figures(tab) == ["1", "3", "3"]
@@ -205,7 +205,7 @@ test "a look back opens at rest and goes back at rest, with any pull put away" {
 }
 
 test "choosing the order that's looked back over goes by its round, and not by the step" {
-  tab = looking_back(2, "R")
+  tab = look_back_after(2, "R")
   tab.click("Shortest way")
   tab.click(row(2))
   choose(tab, 2)
@@ -373,7 +373,7 @@ test "the warning is in sight with the move buttons, and neither covers nor shif
 }
 
 test "the help explains looking back, and closing it doesn't end a look back" {
-  tab = looking_back(1, "R")
+  tab = look_back_after(1, "R")
   tab.click("Help")
   expect tab.has_text(css("dialog"), "marks the slips")
   tab.press("escape")

@@ -2,20 +2,20 @@
 // the step that it has reached.
 import ./curve { Curves }
 import ./game
+import ./looking_back
 import ./tug
-import ./watch
 
-pub live round = if watch.replay is some(replay) { replay.round() } else { game.play.round }
+pub live round = looking_back.current?.round() else game.play.round
 pub live tangle = @round.tangle
-pub live frame = if watch.replay is some(replay) { replay.frame() } else { game.play.frame() }
+pub live frame = looking_back.current?.frame() else game.play.frame()
 pub live curves = tug.curves else Curves.of(@frame)
 
 // The only picture that isn't the moves' own is a pull, and that's only of free lines.
 tested claim tug.curves is none
-  or (@tangle.fraction.top == 0 and not game.is_moving and not watch.is_open)
+  or (@tangle.fraction.top == 0 and not game.is_moving and not looking_back.is_open)
 
 // A look back has no win, even at zero.
-pub live win = if watch.is_open { none } else { game.play.win() }
+pub live win = if looking_back.is_open { none } else { game.play.win() }
 pub live is_declared_free = @win is not none
 
 // The workshop is generous.

@@ -1,4 +1,5 @@
-// Watches a round at random while a second tab plays it, and compares the page with a plain model.
+// Looks back over a round at random while a second tab plays it, and compares the page with a plain
+// model.
 import random
 import test_tabs { BrowserTab, css, open_tab, wait }
 import ./helpers { choose, figures, painted_on, play, says_free }

@@ -13,7 +13,7 @@ pub table Way | title: Str {
   shortest    | "Shortest way"
 }
 
-pub type Replay {
+pub type LookBack {
   pub readonly yours: List<Entry>,
   pub readonly shortest: List<Entry>,
   pub readonly way: Way,
@@ -30,43 +30,43 @@ pub type Replay {
   claim @step() <= @listed().size and moves_of(@shown.round) == moves_listed(@listed())[..@step()]
 
 // What the listed moves tie, up to the step that's shown.
-spec fn Replay.knot(self) -> Knot {
+spec fn LookBack.knot(self) -> Knot {
   tied(setup_of(@shown.puzzle) + moves_listed(@listed())[..@step()])
 }
 
-spec fn Replay.is_of_same_round(self, other: Replay) -> Bool {
+spec fn LookBack.is_of_same_round(self, other: LookBack) -> Bool {
   @shown.puzzle == other.shown.puzzle and @yours == other.yours and @shortest == other.shortest
 }
 
-spec fn Replay.ways_agree_for(self, count: Int) -> Bool {
+spec fn LookBack.ways_agree_for(self, count: Int) -> Bool {
   count <= @yours.size
     and count <= @shortest.size
     and every i in 0..count { @yours[i].move == @shortest[i].move }
 }
 
 // The workshop has no slips, so only a puzzle that has a move can be looked back over.
-pub fn can_replay(play: Play) -> Bool {
+pub fn has_look_back(play: Play) -> Bool {
   play.puzzle is not none and not play.round.steps.is_empty()
 }
 
 // Opens at rest just before the first slip, or at the start if there's none.
-pub fn Replay.of(play: Play) -> Replay? {
+pub fn LookBack.of(play: Play) -> LookBack? {
   claim (result is none) == (play.order == :workshop or play.round.steps.is_empty())
-  claim if result is some(replay) {
-    replay.shown.order == play.order
-      and moves_listed(replay.yours) == moves_of(play.round)
-      and replay.way == :yours
-      and not replay.is_moving()
-      and replay.step() == (replay.yours.find_where(entry => entry.cost != 0) else 0)
+  claim if result is some(look_back) {
+    look_back.shown.order == play.order
+      and moves_listed(look_back.yours) == moves_of(play.round)
+      and look_back.way == :yours
+      and not look_back.is_moving()
+      and look_back.step() == (look_back.yours.find_where(entry => entry.cost != 0) else 0)
   }
 
   // The slips account for every move beyond the fewest possible.
-  claim if result is some(replay) and play.puzzle is some(puzzle) {
-    cost_in_all(replay.yours)
+  claim if result is some(look_back) and play.puzzle is some(puzzle) {
+    cost_in_all(look_back.yours)
       == play.round.steps.size + to_go(knot_of(play.round.tangle)) - puzzle.par
   }
 
-  if not can_replay(play) { return none }
+  if not has_look_back(play) { return none }
   shown = Play(play.order)
   puzzle = try shown.puzzle
   proof tied_in_two_parts(puzzle.setup, moves_of(play.round))
@@ -78,38 +78,38 @@ pub fn Replay.of(play: Play) -> Replay? {
   proof frees_the_knot(way, knot_of(puzzle.start))
   proof tied_in_two_parts(puzzle.setup, way)
   shortest = list_moves(puzzle, way)
-  var replay = Replay { yours, shortest, way: :yours, lost_at: play.lost_at(), shown }
+  var look_back = LookBack { yours, shortest, way: :yours, lost_at: play.lost_at(), shown }
 
-  replay.go_to(first_slip else 0)
-  replay
+  look_back.go_to(first_slip else 0)
+  look_back
 }
 
-pub fn Replay.listed(self) -> [Entry] {
+pub fn LookBack.listed(self) -> [Entry] {
   if @way == :yours { @yours } else { @shortest }
 }
 
 // How many of the listed moves have been made.
-pub fn Replay.step(self) -> Int { @shown.round.steps.size }
+pub fn LookBack.step(self) -> Int { @shown.round.steps.size }
 
-pub fn Replay.can_play_on(self) -> Bool { @way == :yours and @step() < @yours.size }
+pub fn LookBack.can_play_on(self) -> Bool { @way == :yours and @step() < @yours.size }
 
-pub fn Replay.round(self) -> read Round {
+pub fn LookBack.round(self) -> read Round {
   claim knot_of(result.tangle) == @knot() and result.steps.size == @step()
 
   @shown.round
 }
 
-pub fn Replay.frame(self) -> read Layout {
+pub fn LookBack.frame(self) -> read Layout {
   claim if not @is_moving() { pins_of(result) == pins_for(@knot().crossings) }
 
   @shown.frame()
 }
 
-pub fn Replay.is_moving(self) -> Bool { @shown.is_moving() }
-pub fn Replay.advance(edit self, seconds: F64) { @shown.advance(seconds) }
-pub fn Replay.skip_to_end(edit self) { @shown.skip_to_end() }
+pub fn LookBack.is_moving(self) -> Bool { @shown.is_moving() }
+pub fn LookBack.advance(edit self, seconds: F64) { @shown.advance(seconds) }
+pub fn LookBack.skip_to_end(edit self) { @shown.skip_to_end() }
 
-pub fn Replay.forward(edit self) {
+pub fn LookBack.forward(edit self) {
   claim @step() == min(old @step() + 1, @listed().size)
   claim @way == old @way and @is_of_same_round(old self)
 
@@ -117,7 +117,7 @@ pub fn Replay.forward(edit self) {
   if not @shown.make(next.move) { panic("a listed move was refused") }
 }
 
-pub fn Replay.back(edit self) {
+pub fn LookBack.back(edit self) {
   claim @step() == max(old @step() - 1, 0)
   claim @way == old @way and @is_of_same_round(old self)
 
@@ -125,7 +125,7 @@ pub fn Replay.back(edit self) {
 }
 
 // Goes straight there, with no film.
-pub fn Replay.go_to(edit self, step: Int) {
+pub fn LookBack.go_to(edit self, step: Int) {
   require 0 <= step <= @listed().size
   claim @step() == step and not @is_moving()
   claim @way == old @way and @is_of_same_round(old self) and @shown.order == old @shown.order
@@ -135,7 +135,7 @@ pub fn Replay.go_to(edit self, step: Int) {
 }
 
 // Goes back to the last step that the two ways share, if it's past that.
-pub fn Replay.switch_to(edit self, way: Way) {
+pub fn LookBack.switch_to(edit self, way: Way) {
   claim @way == way and @is_of_same_round(old self)
   claim if way == old @way { @step() == old @step() }
   claim if way != old @way {
