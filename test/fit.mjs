@@ -12,7 +12,7 @@ function offScreen(tab, selector) {
 }
 
 // Runs in the page. It lists each text, control and picture that's wider than the screen or than a
-// card or a button that it's in, each text that's too tall for its button, and whatever could be
+// box or a button that it's in, each text that's too tall for its button, and whatever could be
 // scrolled sideways.
 function misfits() {
   const found = [];

@@ -3,7 +3,7 @@
 import assert from "node:assert/strict";
 import { runTests } from "./lib/chromium.mjs";
 
-// The card's moves and crossings, and the hint's fraction.
+// The ticket's moves and crossings, and the hint's fraction.
 async function roundOn(tab) {
   if ((await tab.texts(".hint")).length === 0) await tab.click("Hint");
   const figures = (await tab.texts(".ticket dd")).map(Number);

@@ -49,7 +49,7 @@ claim never uses tug.pull except [game.pull_tight]
 // A LookBack moves a Play of its own, which is never pulled.
 claim never uses Play.make except [game.make_and_show, LookBack.forward]
 claim never uses Play.undo except [game.undo, LookBack.back]
-claim never uses Play.jump except [Play.resumed, LookBack.go_to]
+claim never uses Play.jump except [Play.restored, LookBack.go_to]
 claim never uses Play.cut_back except [game.play_on, LookBack.go_to]
 
 view Page() {

@@ -2,7 +2,7 @@
 import json { Json }
 import ./fraction { Move }
 import ./order { Order }
-import ./play { Play, can_resume, moves_of, resumes_as_it_was }
+import ./play { Play, can_restore, is_restored_as_it_was, moves_of }
 import ./puzzle { Puzzle, full_turns_change_nothing }
 
 // Every special is kept in the same place, so `start` says which tangle the moves were made on.
@@ -23,7 +23,7 @@ pub fn write(play: Play) -> Text {
   json.encode(Kept { start: start_word(play.order), moves })
 }
 
-pub fn resume(order: Order, text: Str) -> Play { Play.resumed(order, moves_for(order, text)) }
+pub fn restore(order: Order, text: Str) -> Play { Play.restored(order, moves_for(order, text)) }
 
 // Text that can't be read, or is about another tangle, has no moves for this order.
 fn moves_for(order: Order, text: Str) -> List<Move> {
@@ -34,7 +34,7 @@ fn moves_for(order: Order, text: Str) -> List<Move> {
 // A round comes back with the same moves, fraction and crossings, unless it was finished.
 pub proof fn round_comes_back(left: Play) {
   claim if write(left) returns text {
-    if resume(left.order, text) returns back {
+    if restore(left.order, text) returns back {
       if left.is_over() {
         back.round.steps.is_empty()
       } else {
@@ -43,19 +43,19 @@ pub proof fn round_comes_back(left: Play) {
     }
   }
 
-  if not left.is_over() { resumes_as_it_was(left) }
+  if not left.is_over() { is_restored_as_it_was(left) }
 }
 
 // The special that this text is about, if it would open with any moves.
 pub fn unfinished_special(text: Str) -> Puzzle? {
   claim if result is some(puzzle) {
-    if resume(:special(puzzle), text) returns back { not back.round.steps.is_empty() }
+    if restore(:special(puzzle), text) returns back { not back.round.steps.is_empty() }
   }
 
   kept = try json.try_decode<Kept>(text)
   puzzle = try Puzzle.read(kept.start)
   moves = moves_for(:special(puzzle), text)
-  if not moves.is_empty() and can_resume(puzzle, moves) { puzzle } else { none }
+  if not moves.is_empty() and can_restore(puzzle, moves) { puzzle } else { none }
 }
 
 // An unfinished special that has a move is always found again, with the same start and moves.
@@ -69,7 +69,7 @@ pub proof fn special_is_found(left: Play, puzzle: Puzzle) {
     }
   }
 
-  resumes_as_it_was(left)
+  is_restored_as_it_was(left)
   word = puzzle.word()
   full_turns_change_nothing([], word.bytes)
   no_full_turn_is_left(word.bytes)

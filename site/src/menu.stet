@@ -1,7 +1,7 @@
 // The night's twelve tangles, from the easiest to the hardest.
 import ./puzzle { Puzzle }
 
-// A remark stays on the card through every move and after the win, so one that's about the start
+// A remark stays on the ticket through every move and after the win, so one that's about the start
 // has to say so.
 pub table Dish | title: Str    | word: Str      | remark: Str {
   shumai       | "Shumai"      | "TTRTRT"       | "At the very start, this order looks hopeless but takes only one twist."

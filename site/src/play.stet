@@ -53,7 +53,7 @@ pub fn Play.new(order: Order) -> Play {
 
 // The order at rest with these moves made. It's at its start instead if they need too much rope, or
 // would free a puzzle.
-pub fn Play.resumed(order: Order, moves: [Move]) -> Play {
+pub fn Play.restored(order: Order, moves: [Move]) -> Play {
   claim result.order == order and not result.is_moving()
   claim moves_of(result.round) == (if is_unfinished(order, moves) { moves } else { [] })
   claim knot_of(result.round.tangle) == start_of(order).after_all(moves_of(result.round))
@@ -77,8 +77,8 @@ pub fn Play.resumed(order: Order, moves: [Move]) -> Play {
   play
 }
 
-// Whether `Play.resumed` would keep these moves. This is far quicker, since it lays out no ropes.
-pub fn can_resume(puzzle: Puzzle, moves: [Move]) -> Bool {
+// Whether `Play.restored` would keep these moves. This is far quicker, since it lays out no ropes.
+pub fn can_restore(puzzle: Puzzle, moves: [Move]) -> Bool {
   claim result == is_unfinished(:special(puzzle), moves)
 
   var tangle = puzzle.start
@@ -96,7 +96,7 @@ pub fn can_resume(puzzle: Puzzle, moves: [Move]) -> Bool {
 }
 
 // A round that a player could have left unfinished is never dropped, and its moves lead back to it.
-pub proof fn resumes_as_it_was(left: Play) {
+pub proof fn is_restored_as_it_was(left: Play) {
   require not left.is_over()
   claim is_unfinished(left.order, moves_of(left.round))
   claim knot_of(left.round.tangle) == start_of(left.order).after_all(moves_of(left.round))

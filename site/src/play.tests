@@ -23,34 +23,34 @@ test "only a dish on the menu has a score, and only at zero" {
   expect Play(:workshop).score() is none
 }
 
-test "a resumed round is the one that was played, to the last bead, and so is each Undo" (
+test "a restored round is the one that was played, to the last bead, and so is each Undo" (
   moves: [Move; 6],
 ) {
-  var played = Play(:workshop), resumed = Play.resumed(:workshop, moves)
+  var played = Play(:workshop), restored = Play.restored(:workshop, moves)
   for move in moves { expect played.make(move) }
 
-  expect not resumed.is_moving()
+  expect not restored.is_moving()
   for _ in moves {
     played.skip_to_end()
-    resumed.skip_to_end()
-    expect resumed.round == played.round and resumed.frame() == played.frame()
-    expect played.undo() and resumed.undo()
+    restored.skip_to_end()
+    expect restored.round == played.round and restored.frame() == played.frame()
+    expect played.undo() and restored.undo()
   }
 }
 
 test "moves that reach zero are dropped from a puzzle, even on the way, but not from the workshop" {
   moves = [Move.rotate, :twist, :twist]
   for count in [2, 3] {
-    expect Play.resumed(:dish(:jiaozi), moves[..count]).round == Play(:dish(:jiaozi)).round
+    expect Play.restored(:dish(:jiaozi), moves[..count]).round == Play(:dish(:jiaozi)).round
   }
 
-  expect Play.resumed(:workshop, [:twist, :rotate, :twist]).win()?.moves == 3
+  expect Play.restored(:workshop, [:twist, :rotate, :twist]).win()?.moves == 3
 }
 
-test "moves are resumed up to 30 crossings, and dropped beyond that" {
+test "moves are restored up to 30 crossings, and dropped beyond that" {
   set_time_limit(120s)
-  expect Play.resumed(:dish(:khinkali), List.filled(27, Move.twist)).round.steps.size == 27
-  expect Play.resumed(:dish(:khinkali), List.filled(28, Move.twist)).round.steps.is_empty()
+  expect Play.restored(:dish(:khinkali), List.filled(27, Move.twist)).round.steps.size == 27
+  expect Play.restored(:dish(:khinkali), List.filled(28, Move.twist)).round.steps.is_empty()
 }
 
 test "cutting a round back leaves it as that many Undos would, to the last bead" (

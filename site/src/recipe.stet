@@ -48,7 +48,7 @@ pub fn workshop_for(text: Str) -> Play fails Refusal {
     tied_in_two_parts([], moves[..count])
   }
 
-  Play.resumed(:workshop, moves)
+  Play.restored(:workshop, moves)
 }
 
 fn recipe_for(number: Number) -> List<Move>? {

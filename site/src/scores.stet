@@ -1,4 +1,4 @@
-// What's remembered from one visit to the next.
+// The best score for each order on the menu, and the dumplings that it has earned.
 import json { Json }
 import ./menu { Dish }
 import ./play { Score }

@@ -7,7 +7,7 @@ import ./order { Order }
 import ./play { Play }
 import ./puzzle { Puzzle }
 
-pub fn open(order: Order) -> Play { kept.resume(order, get(name_of(order))) }
+pub fn open(order: Order) -> Play { kept.restore(order, get(name_of(order))) }
 
 pub fn keep(play: Play) {
   put(name_of(play.order), kept.write(play))

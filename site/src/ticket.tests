@@ -6,7 +6,7 @@ with test_tabs
 
 fn remark_on(tab: BrowserTab) -> Text { tab.texts(css(".ticket p")).join(" ") }
 
-test "Shumai's card doesn't say that the lines are one twist from free when they aren't" {
+test "Shumai's ticket doesn't say that the lines are one twist from free when they aren't" {
   tab = open_tab("/")
   play(tab, "RT")
   expect shows(tab, 5, 2, 1) and not remark_on(tab).contains("one twist from free")
@@ -15,7 +15,7 @@ test "Shumai's card doesn't say that the lines are one twist from free when they
   expect says_free(tab) and not remark_on(tab).contains("one twist from free")
 }
 
-test "a card shows its order's remark throughout, and the move buttons stay where they are" {
+test "a ticket shows its order's remark throughout, and the move buttons stay where they are" {
   set_time_limit(120s)
   tab = open_tab("/")
   tab.set_reduced_motion(true)
