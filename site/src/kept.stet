@@ -3,7 +3,7 @@ import json { Json }
 import ./fraction { Move }
 import ./order { Order }
 import ./play { Play, can_restore, is_restored_as_it_was, moves_of }
-import ./puzzle { Puzzle, full_turns_change_nothing }
+import ./puzzle { Puzzle, full_turns_change_nothing, no_full_turn_is_left, without_full_turns }
 
 // Every special is kept in the same place, so `start` says which tangle the moves were made on.
 data Kept { start: Text, moves: List<Move> }
@@ -13,13 +13,17 @@ fn start_word(order: Order) -> Text {
   match order {
     :dish(dish) => dish.word
     // A home-made puzzle loses its full turns when its link is read, and is still the same one.
-    :special(puzzle) => puzzle.word().replace("RRRR", "")
+    :special(puzzle) => without_full_turns(puzzle.word())
     :workshop => ""
   }
 }
 
+fn Kept.read(text: Str) -> Kept? { json.try_decode<Kept>(text) }
+
+fn Kept.is_of(self, order: Order) -> Bool { @start == start_word(order) }
+
 pub fn write(play: Play) -> Text {
-  moves: List<Move> = if play.is_over() { [] } else { play.round.steps.map(step => step.move) }
+  moves: List<Move> = if play.is_over() { [] } else { play.round.moves() }
   json.encode(Kept { start: start_word(play.order), moves })
 }
 
@@ -27,8 +31,12 @@ pub fn restore(order: Order, text: Str) -> Play { Play.restored(order, moves_for
 
 // Text that can't be read, or is about another tangle, has no moves for this order.
 fn moves_for(order: Order, text: Str) -> List<Move> {
-  kept = json.try_decode<Kept>(text) else return []
-  if kept.start == start_word(order) { kept.moves } else { [] }
+  kept = Kept.read(text) else return []
+  if kept.is_of(order) { kept.moves } else { [] }
+}
+
+pub fn is_of_another_tangle(order: Order, text: Str) -> Bool {
+  Kept.read(text) is some(kept) and not kept.is_of(order)
 }
 
 // A round comes back with the same moves, fraction and crossings, unless it was finished.
@@ -52,10 +60,10 @@ pub fn unfinished_special(text: Str) -> Puzzle? {
     if restore(:special(puzzle), text) returns back { not back.round.steps.is_empty() }
   }
 
-  kept = try json.try_decode<Kept>(text)
+  kept = try Kept.read(text)
   puzzle = try Puzzle.read(kept.start)
-  moves = moves_for(:special(puzzle), text)
-  if not moves.is_empty() and can_restore(puzzle, moves) { puzzle } else { none }
+  has_moves = kept.is_of(:special(puzzle)) and not kept.moves.is_empty()
+  if has_moves and can_restore(puzzle, kept.moves) { puzzle } else { none }
 }
 
 // An unfinished special that has a move is always found again, with the same start and moves.
@@ -75,25 +83,10 @@ pub proof fn special_is_found(left: Play, puzzle: Puzzle) {
   no_full_turn_is_left(word.bytes)
   start = start_word(left.order)
   prove every letter in start.bytes { letter is 'T' | 'R' }
-  prove start.replace("RRRR", "") == start
+  prove without_full_turns(start) == start
   if Puzzle.read(start) returns read_back {
     prove read_back is some(it) and it.start == puzzle.start
     prove read_back is some(it) and it.word() == start
     prove read_back is some(it) and start_word(:special(it)) == start
   }
-}
-
-// So a start that's read back is written down again as the same word.
-proof fn no_full_turn_is_left(word: [u8]) {
-  claim word.replace("RRRR", "").find_bytes("RRRR") is none
-  claim every letter in word.replace("RRRR", "") { word.has(letter) }
-  decreases word.size
-
-  at = word.find_bytes("RRRR") else return
-  no_full_turn_is_left(word[at + 4..])
-  prove at == 0 or word[at - 1] != 'R'
-}
-
-pub fn is_of_another_tangle(order: Order, text: Str) -> Bool {
-  json.try_decode<Kept>(text) is some(kept) and kept.start != start_word(order)
 }

@@ -72,7 +72,7 @@ pub fn LookBack.of(play: Play) -> LookBack? {
   proof tied_in_two_parts(puzzle.setup, moves_of(play.round))
   proof tied_in_two_parts(setup_of(play.puzzle), moves_of(play.round))
 
-  yours = list_moves(puzzle, play.round.steps.map(step => step.move))
+  yours = list_moves(puzzle, play.round.moves())
   first_slip = yours.find_where(entry => entry.is_slip())
   way = shortest_way(puzzle.start.fraction)
   proof frees_the_knot(way, knot_of(puzzle.start))

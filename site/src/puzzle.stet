@@ -82,6 +82,9 @@ spec fn is_spelled_right(word: [u8]) -> Bool {
   every letter in word { letter is 'T' | 'R' }
 }
 
+// Four rotations change nothing, and a link that had thousands would take a long time to draw.
+pub fn without_full_turns(word: Str) -> Text { word.replace("RRRR", "") }
+
 pub fn Puzzle.read(word: Str) -> Puzzle? {
   claim (result is not none)
     == (is_spelled_right(word.bytes) and is_playable(tied(moves_in(word.bytes))))
@@ -90,8 +93,7 @@ pub fn Puzzle.read(word: Str) -> Puzzle? {
 
   if not word.bytes.all(letter => letter is 'T' | 'R') { return none }
 
-  // Four rotations change nothing, and a link that had thousands would take a long time to draw.
-  letters = word.replace("RRRR", "")
+  letters = without_full_turns(word)
   proof full_turns_change_nothing([], word.bytes)
   Puzzle.tied_by(letters.bytes.map(letter => if letter == 'T' { Move.twist } else { Move.rotate }))
 }
@@ -130,6 +132,17 @@ pub proof fn full_turns_change_nothing(setup: [Move], word: [u8]) {
   tied_in_two_parts(head, turn)
   tied_in_two_parts(head + turn, moves_in(rest))
   prove tied(head).after_all(turn) == tied(head)
+}
+
+// So dropping full turns a second time gives the same word.
+pub proof fn no_full_turn_is_left(word: [u8]) {
+  claim word.replace("RRRR", "").find_bytes("RRRR") is none
+  claim every letter in word.replace("RRRR", "") { word.has(letter) }
+  decreases word.size
+
+  at = word.find_bytes("RRRR") else return
+  no_full_turn_is_left(word[at + 4..])
+  prove at == 0 or word[at - 1] != 'R'
 }
 
 // A finish earns from one to three dumplings.

@@ -19,6 +19,8 @@ pub fn Round.new(start: Tangle) -> Round {
   Round { tangle: start, steps: [] }
 }
 
+pub fn Round.moves(self) -> List<Move> { @steps.map(step => step.move) }
+
 pub fn Round.make(edit self, move: Move) {
   require @tangle.allows(move)
   claim @steps == old @steps + [Step { before: old @tangle, move }]

@@ -5,7 +5,7 @@ import ./shown
 import ./verdict { PullButton, about_the_ropes }
 
 pub view Workshop() {
-  live puzzle = Puzzle.tied_by(shown.round.steps.map(step => step.move))
+  live puzzle = Puzzle.tied_by(shown.round.moves())
 
   <section class="workshop tools" aria-label="Your tangle">
     if @puzzle is some(puzzle) {
