@@ -1,6 +1,7 @@
 import site
 import widgets/toasts
 import ./board { Board }
+import ./browser_store
 import ./controls { LostNotice, MoveButtons, Tools }
 import ./game
 import ./hint { Hint, HintButton }
@@ -11,7 +12,6 @@ import ./looking_back
 import ./market { Lanterns }
 import ./number_box { NumberBox }
 import ./play { Play }
-import ./shelf
 import ./shown
 import ./square { Square }
 import ./ticket { Ticket }
@@ -23,14 +23,14 @@ import ./workshop { Workshop }
 // faster.
 const config = site.Config { wasm: ["site/src/film", "site/src/pull"] }
 
-// Saving a score takes a Score, which only a dish at zero gives. The shelf has keys of its own.
-claim never uses Storage.set except [game.save_score, shelf.put]
+// Saving a score takes a Score, which only a dish at zero gives. Rounds have keys of their own.
+claim never uses Storage.set except [game.save_score, browser_store.put]
 
 // Only a move saves a score, so opening a round can't.
 claim never uses game.save_score except [game.make]
 
 // Looking back keeps nothing. Of these, a move, an Undo and Start over do nothing in a look back.
-claim never uses shelf.put except [
+claim never uses browser_store.put except [
   game.make,
   game.undo,
   game.start_over,

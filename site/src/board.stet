@@ -3,8 +3,8 @@ import icons { Icon }
 import ./dumplings { Dumplings }
 import ./game
 import ./help { HelpButton }
+import ./kept_special
 import ./menu { Dish }
-import ./shelf
 
 pub view Board() {
   <section class="board" aria-label="Menu">
@@ -32,7 +32,7 @@ pub view Board() {
         <Icon name={icons.chef_hat}/>"Tie your own"
       </button>
       <HelpButton/>
-      if shelf.special is not none {
+      if kept_special.waiting is not none {
         <button on.click={game.resume_special()}>
           <Icon name={icons.play}/>"Resume the special"
         </button>

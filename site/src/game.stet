@@ -2,8 +2,10 @@
 // its place, so the picture and its figures come from shown.stet.
 import browser
 import storage
+import ./browser_store
 import ./curve { Curves }
 import ./fraction { Move }
+import ./kept_special
 import ./link { has_link, linked_order, show_in_address }
 import ./look_back { LookBack, has_look_back }
 import ./looking_back
@@ -18,7 +20,7 @@ import ./tug
 live saved = storage.slot("dumpling-lines.scores", Scores {})
 pub live scores = @saved.value
 
-pub var play = shelf.open(first_order())
+pub var play = shelf.fetch(first_order())
 
 pub live order = @play.order
 pub live puzzle = @play.puzzle
@@ -49,7 +51,7 @@ task arrive {
 // as it is, with any chance to undo Start over, unless it's wanted `afresh`.
 fn open(order: Order, afresh: Bool = false) {
   looking_back.close()
-  if afresh or order != @order or @play.is_over() { begin(shelf.open(order)) }
+  if afresh or order != @order or @play.is_over() { begin(shelf.fetch(order)) }
   shelf.mark_as_open(@play)
 }
 
@@ -73,12 +75,12 @@ pub fn serve(order: Order, afresh: Bool = false) {
 pub fn serve_surprise() { serve(:special(surprise(Random.below(1_000_000_000)))) }
 
 // The moves that are kept may be another tab's, even if this special is the round under way.
-pub fn resume_special() { serve(:special(shelf.special else return), afresh: true) }
+pub fn resume_special() { serve(:special(kept_special.waiting else return), afresh: true) }
 
 pub live can_start_over = not looking_back.is_open and @has_moves
 
 pub fn start_over() {
-  claim if old looking_back.is_open { begin never called and shelf.put never called }
+  claim if old looking_back.is_open { begin never called and browser_store.put never called }
 
   if not @can_start_over { return }
   before = @play.set_aside()
@@ -89,9 +91,9 @@ pub fn start_over() {
 
 // Replaces the workshop's moves with the fewest that tie this number, or says why it can't.
 pub fn tie(text: Str) -> Refusal? {
-  claim if result is not none { begin never called and shelf.put never called }
-  claim if old @order != :workshop { begin never called and shelf.put never called }
-  claim before shelf.put(name, _) { name == "workshop" or name == "last-open" }
+  claim if result is not none { begin never called and browser_store.put never called }
+  claim if old @order != :workshop { begin never called and browser_store.put never called }
+  claim before browser_store.put(name, _) { name == "workshop" or name == "last-open" }
 
   if @order != :workshop { return none }
   tied = workshop_for(text) catch refusal { return refusal }
@@ -127,7 +129,7 @@ pub live can_undo = not looking_back.is_open and (@has_moves or @wiped is not no
 pub fn undo() {
   claim after Play.undo returned true { tug.forget called }
   claim if old looking_back.is_open {
-    Play.undo never called and begin never called and shelf.put never called
+    Play.undo never called and begin never called and browser_store.put never called
   }
 
   if looking_back.is_open { return }
