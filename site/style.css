@@ -35,7 +35,6 @@ main {
 main > header { grid-area: title }
 main > .stage { grid-area: square; position: sticky; top: 1rem; align-self: start }
 
-/* Its parts go by its width in rem, which gets smaller as the browser's font gets larger. */
 main > .side {
   grid-area: side;
   container-type: inline-size;
@@ -88,29 +87,22 @@ h1 em { color: var(--gold) }
   line-height: 1.35;
 }
 
+/* A page that got shorter would scroll, and shift a look back's Back and Forward. */
+.is_looking_back .hint { min-height: 10rem }
+
 @media (prefers-reduced-motion: reduce) {
   main * { animation: none !important }
 }
 
-@media (width < 640px), (width < 1100px) and (orientation: portrait) {
-  :root { --lanterns-height: 48px }
+/* Small screens
 
-  main {
-    grid-template: "title" "square" "side" / minmax(0, min(40rem, max(62dvh, 22rem)));
-    gap: 0.6rem;
-    padding-inline: 0.6rem;
-  }
+   Every rule that depends on how much room there is comes below, and test/fit.mjs checks that the
+   page fits. The views' own sheets are loaded after this one, so a rule for one of their parts
+   begins with .side, which lets it win. */
 
-  main > .stage { position: static }
-  main > header { text-align: center }
-  h1 { font-size: 1.35rem }
-}
-
-/* A page that got shorter would scroll, and shift Back and Forward. */
-.is_looking_back .hint { min-height: 10rem }
-
-/* On a phone, a look back pins the square, Back and Forward to the top of the screen. They start
-   there, so that they don't shift as the rest scrolls under them. */
+/* On a phone, upright or on its side, a look back pins Back and Forward to the top of the screen.
+   They start there, so that they don't shift as the rest scrolls under them. This condition is the
+   next two together, since CSS can't give one a name. */
 @media (width < 640px), (width < 1100px) and (orientation: portrait), (height < 500px) {
   :root:has(.is_looking_back) { --pinned: 0px; scroll-padding-top: calc(var(--pinned) + 4rem) }
   main.is_looking_back { padding-top: 0 }
@@ -128,11 +120,20 @@ h1 em { color: var(--gold) }
   }
 }
 
-@media (height < 500px) {
-  main.is_looking_back { row-gap: 0 }
-}
-
+/* An upright phone or tablet has one column, and a look back pins the square above its buttons. */
 @media (width < 640px), (width < 1100px) and (orientation: portrait) {
+  :root { --lanterns-height: 48px }
+
+  main {
+    grid-template: "title" "square" "side" / minmax(0, min(40rem, max(62dvh, 22rem)));
+    gap: 0.6rem;
+    padding-inline: 0.6rem;
+  }
+
+  main > .stage { position: static }
+  main > header { text-align: center }
+  h1 { font-size: 1.35rem }
+
   :root:has(.is_looking_back) { --pinned: min(44svh, 100vw - 1.2rem) }
   main.is_looking_back { display: block; max-width: 40rem; margin-inline: auto }
 
@@ -147,4 +148,50 @@ h1 em { color: var(--gold) }
   }
 
   .is_looking_back .square { height: 100% }
+}
+
+/* A phone on its side keeps two columns. */
+@media (height < 500px) {
+  main.is_looking_back { row-gap: 0 }
+}
+
+/* The move buttons have to fit in beside the square or under it. */
+@media (width < 640px), (height < 780px) {
+  .side .move { row-gap: 0; min-height: 3.6rem }
+  .side .move small { display: none }
+}
+
+/* The rest go by the side column's width in rem, which shrinks as the browser's font grows. The
+   ticket's figures are the first to run short of room. */
+@container (width < 21rem) {
+  .side .ticket dl, .side .ticket dl > div { gap: 0.2rem }
+}
+
+/* With the usual font, 18.75rem is 300 px, which is just less than the column has on a phone 320 px
+   wide. So that phone keeps its parts side by side, and with less room they all stack or wrap. */
+@container (width < 18.75rem) {
+  .side .ticket header { flex-wrap: wrap; gap: 0 1rem }
+  .side .ticket dl { flex-direction: column; gap: 0 }
+  .side .ticket dl > div { justify-content: space-between }
+
+  .side .moves { gap: 0.5rem }
+  .side .move { column-gap: 0.3rem; padding-inline: 0.3rem }
+  .side .move svg { width: 1.4rem; height: 1.4rem }
+  .side .move b { font-size: 1.25rem }
+
+  .side .verdict header { flex-wrap: wrap }
+
+  .side .stepper { gap: 0.5rem }
+  .side .stepper button, .side .ways button { padding-inline: 0.3rem }
+  .side .stepper button { font-size: 1.05rem }
+  .side .look-back .tools { flex-wrap: wrap }
+
+  .side .number-box .tools { flex-wrap: wrap }
+  .side .number-box label { width: 100% }
+
+  .side .hint { grid-template-columns: minmax(0, 1fr) }
+  .side .board > ol { grid-template-columns: repeat(4, minmax(0, 1fr)) }
+
+  .side .help { padding-inline: 0.8rem }
+  .side .keys { grid-template-columns: 1fr }
 }

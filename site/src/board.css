@@ -1,3 +1,5 @@
+/* "Small screens" in style.css rearranges this where there's little room. */
+
 .board { --dumplings-width: 2.7rem; display: grid; gap: 0.5rem; margin-top: auto }
 header { display: flex; flex-wrap: wrap; column-gap: 0.5rem; align-items: baseline; justify-content: space-between }
 h2 { margin: 0; font: 700 1.1rem var(--font-heading) }
@@ -29,7 +31,3 @@ li button {
 
 li button:hover { border-color: var(--gold) }
 li button[aria-pressed="true"] { border-color: #ff9a85; background: #b5332b }
-
-@container (width < 18.75rem) {
-  ol { grid-template-columns: repeat(4, minmax(0, 1fr)) }
-}

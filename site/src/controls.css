@@ -1,3 +1,5 @@
+/* "Small screens" in style.css rearranges this where there's little room. */
+
 .moves { display: grid; grid-template-columns: 1fr 1fr; gap: 0.75rem }
 
 .move {
@@ -46,16 +48,3 @@
 }
 
 .lost p { padding-block: 0.2rem; border: 1px solid #ff9a85 }
-
-@container (width < 18.75rem) {
-  .moves { gap: 0.5rem }
-  .move { column-gap: 0.3rem; padding-inline: 0.3rem }
-  .move svg { width: 1.4rem; height: 1.4rem }
-  .move b { font-size: 1.25rem }
-}
-
-/* On a small screen, the buttons have to fit in beside the square or under it. */
-@media (width < 640px), (height < 780px) {
-  .move { row-gap: 0; min-height: 3.6rem }
-  .move small { display: none }
-}

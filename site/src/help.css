@@ -1,3 +1,5 @@
+/* "Small screens" in style.css rearranges this where there's little room. */
+
 .help {
   width: min(36rem, 100vw - 1.5rem);
   border: 1px solid var(--panel-edge);
@@ -11,8 +13,3 @@ h2, h3 { color: var(--gold); font-family: var(--font-heading); font-weight: 700;
 h2 { font-size: 1.5rem }
 h3 { font-size: 1.15rem }
 .keys { display: grid; grid-template-columns: 1fr 1fr; gap: 0 1.5rem }
-
-@container (width < 18.75rem) {
-  .help { padding-inline: 0.8rem }
-  .keys { grid-template-columns: 1fr }
-}

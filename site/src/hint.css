@@ -1,3 +1,5 @@
+/* "Small screens" in style.css rearranges this where there's little room. */
+
 .secret, .hint {
   margin: 0;
   padding: 0.7rem 1rem;
@@ -63,7 +65,3 @@ dd { margin: 0 }
 .step { color: var(--dim); font-size: 0.7rem }
 .advice { outline: none }
 .link { color: var(--gold); font-size: inherit; text-decoration: underline }
-
-@container (width < 18.75rem) {
-  .hint { grid-template-columns: minmax(0, 1fr) }
-}

@@ -1,3 +1,6 @@
+/* This is the panel alone. style.css has what a look back does to the rest of the page, under
+   .is_looking_back, and its "Small screens" rearranges the panel where there's little room. */
+
 .stepper { display: grid; grid-template-columns: 1fr 1fr; gap: 0.75rem }
 
 .stepper button {
@@ -73,10 +76,3 @@ li button[aria-current="step"] { border-color: var(--gold) }
 .count { min-width: 2em; color: var(--dim); text-align: right }
 .made { min-width: 3.2em; text-align: left }
 .cost { display: flex; align-items: center; gap: 0.3rem; margin-left: auto; font-size: 0.85rem }
-
-@container (width < 18.75rem) {
-  .stepper { gap: 0.5rem }
-  .stepper button, .ways button { padding-inline: 0.3rem }
-  .stepper button { font-size: 1.05rem }
-  .tools { flex-wrap: wrap }
-}

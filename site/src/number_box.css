@@ -1,3 +1,5 @@
+/* "Small screens" in style.css rearranges this where there's little room. */
+
 .number-box { display: grid; grid-template-columns: minmax(0, 1fr); gap: 0.5rem; max-width: none }
 .tools { flex-wrap: nowrap; align-items: center }
 label { font-size: 0.9rem; white-space: nowrap }
@@ -14,8 +16,3 @@ input {
 }
 
 p { font-size: 0.9rem }
-
-@container (width < 18.75rem) {
-  .tools { flex-wrap: wrap }
-  label { width: 100% }
-}

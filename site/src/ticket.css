@@ -1,3 +1,5 @@
+/* "Small screens" in style.css rearranges this where there's little room. */
+
 .ticket {
   padding: 0.8rem 1rem 0.6rem;
   border-radius: 6px;
@@ -38,14 +40,4 @@ dd {
   margin: 0;
   font: 700 1.25rem var(--font-heading);
   font-variant-numeric: lining-nums tabular-nums;
-}
-
-@container (width < 21rem) {
-  dl, dl > div { gap: 0.2rem }
-}
-
-@container (width < 18.75rem) {
-  header { flex-wrap: wrap; gap: 0 1rem }
-  dl { flex-direction: column; gap: 0 }
-  dl > div { justify-content: space-between }
 }
