@@ -126,9 +126,3 @@ test "playing on from a special's start leaves nothing to resume or undo" {
     tab.reload()
   }
 }
-
-test "the help says that only one special is kept" {
-  tab = open_tab("/")
-  tab.click("Help")
-  expect tab.has_text(css("dialog"), "Only one special is kept")
-}

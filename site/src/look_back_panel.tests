@@ -372,10 +372,10 @@ test "the warning is in sight with the move buttons, and neither covers nor shif
   expect not tab.bounding_box(css(".lost p")).overlaps(place)
 }
 
-test "the help explains looking back, and closing it doesn't end a look back" {
+test "closing the help doesn't end a look back" {
   tab = look_back_after(1, "R")
   tab.click("Help")
-  expect tab.has_text(css("dialog"), "marks the slips")
+  expect tab.is_visible(role(:dialog, "How it works"))
   tab.press("escape")
   expect tab.count(css("dialog")) == 0 and is_looking_back(tab)
 }

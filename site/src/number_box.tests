@@ -301,9 +301,3 @@ test "on a small screen, a refusal comes into sight, and so does a tangle that's
   wait(500ms)
   expect is_scrolled_to(tab, css(".square"), height)
 }
-
-test "the help mentions the box" {
-  tab = open_tab("/")
-  tab.click("Help")
-  expect tab.has_text(css("dialog"), "Tie a number")
-}

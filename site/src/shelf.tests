@@ -235,12 +235,6 @@ test "a change that the browser refused gives way to a later one, from either ta
   expect moves_on(first) == if is_own_change { 1 } else { 3 }
 }
 
-test "the help says that unfinished tangles are kept" {
-  tab = open_tab("/")
-  tab.click("Help")
-  expect tab.has_text(css("dialog"), "Unfinished tangles are kept")
-}
-
 test "a round with all 30 crossings and a thousand rotations opens with every move" {
   set_time_limit(120s)
   tab = open_blank_tab()

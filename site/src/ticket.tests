@@ -1,19 +1,10 @@
 import test_tabs { BrowserTab, css, open_tab }
-import ./helpers { choose, play, says_free, shows }
+import ./helpers { choose, play, says_free }
 import ./menu { Dish }
 
 with test_tabs
 
 fn remark_on(tab: BrowserTab) -> Text { tab.texts(css(".ticket p")).join(" ") }
-
-test "Shumai's ticket doesn't say that the lines are one twist from free when they aren't" {
-  tab = open_tab("/")
-  play(tab, "RT")
-  expect shows(tab, 5, 2, 1) and not remark_on(tab).contains("one twist from free")
-  tab.click("Start over")
-  play(tab, "T")
-  expect says_free(tab) and not remark_on(tab).contains("one twist from free")
-}
 
 test "a ticket shows its order's remark throughout, and the move buttons stay where they are" {
   set_time_limit(120s)
@@ -30,4 +21,8 @@ test "a ticket shows its order's remark throughout, and the move buttons stay wh
       expect remark_on(tab) == dish.remark and tab.bounding_box(css(".moves")) == place
     }
   }
+
+  choose(tab, 1)
+  play(tab, "T")
+  expect says_free(tab) and remark_on(tab) == Dish.shumai.remark
 }

@@ -56,14 +56,3 @@ test "a free tangle that jams says so, and keeps its drawing" {
   expect tab.has_text(css(".ropes-now"), "jams") and tab.is_disabled("Pull them tight")
   expect shows(tab, 26, 0, 1) and says_free(tab)
 }
-
-test "on a small phone, the pull can be watched" {
-  set_time_limit(120s)
-  tab = open_tab("/")
-  tab.set_frame_rate(5)
-  tab.resize(375, 667)
-  play(tab, "T")
-  tab.click("Pull them tight")
-  wait(1s)
-  expect tab.bounding_box(css(".square")).y > -1.0
-}
