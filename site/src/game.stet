@@ -75,7 +75,9 @@ pub fn serve(order: Order, afresh: Bool = false) {
 pub fn serve_surprise() { serve(:special(surprise(Random.below(1_000_000_000)))) }
 
 // The moves that are kept may be another tab's, even if this special is the round under way.
-pub fn resume_special() { serve(:special(kept_special.waiting else return), afresh: true) }
+pub fn resume_special() {
+  serve(:special(kept_special.waiting else return), afresh: true)
+}
 
 pub live can_start_over = not looking_back.is_open and @has_moves
 
